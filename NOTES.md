@@ -1,0 +1,17 @@
+# Notes
+
+## Open questions about the spec
+- **Which temperature table?** None is given. This one runs from 0.0 to 45.0 °C and follows the usual curve for polyamide membranes, `exp(k × (1/(273 + T) − 1/298))`, where k is 3020 up to 25 °C and 2640 above. Check it against the membrane's data sheet.
+- **What is net driving pressure?** A sample has no salinity, so it's the mean of the feed and concentrate pressures, less the permeate pressure, less a fixed osmotic pressure from the settings (0 unless it's set).
+- **How is a baseline taken?** It's the mean normalized flow of a configured number of samples, the first after start-up or a cleaning acknowledgement.
+- **Does a rejected sample break a run of low ones, or use up the hysteresis window?** It does neither, so a flaky sensor can't hide a decline or hasten a request.
+- **Is a request repeated if nobody cleans?** Yes, after each hysteresis window, for as long as the decline lasts.
+
+## Rules that must always hold
+1. Two cleaning requests are never raised within one hysteresis window of samples, even with a cleaning between them.
+2. A sample whose net driving pressure is zero or less, or whose temperature is outside the table, is rejected and never counts toward a trip.
+3. I'm only asked to clean after normalized flow has stayed below the configured fraction of baseline for the sustained count.
+4. A decline that lasts is never missed.
+5. Once learned, the baseline stays put until I acknowledge a cleaning, which starts a fresh one.
+6. The temperature lookup always falls within the table, and no sample can crash the controller.
+7. Handling a sample never allocates or frees memory.

@@ -1,0 +1,46 @@
+// A skid's readings, and their average over an interval.
+
+// The three pressures share one unit, such as bar or psi, and the flow may be in any.
+pub data Sample {
+  feed_pressure: F64,
+  concentrate_pressure: F64,
+  permeate_pressure: F64,
+  permeate_flow: F64,
+  celsius: F64,
+}
+
+pub Sample is vector
+
+const zero = Sample {
+  feed_pressure: 0.0,
+  concentrate_pressure: 0.0,
+  permeate_pressure: 0.0,
+  permeate_flow: 0.0,
+  celsius: 0.0,
+}
+
+// Averages readings into one sample, for a controller that reads its sensors several times in an
+// interval.
+pub type Interval { sum: Sample, count: Int } where count >= 0
+
+pub fn Interval.new() -> Interval { Interval { sum: zero, count: 0 } }
+
+// A reading that's NaN or infinite carries through to the mean, so that it doesn't go unnoticed.
+pub fn Interval.add(edit self, reading: Sample) {
+  claim never allocates
+  claim never frees
+
+  @sum += reading
+  @count += 1
+}
+
+// Returns the mean of each field, or none if there were no readings, and starts the next interval.
+pub fn Interval.finish(edit self) -> Sample? {
+  claim never allocates
+  claim never frees
+  claim (result is none) == (old @count == 0)
+  claim identical(self, Interval.new())
+
+  ended = replace(edit self, Interval.new())
+  if ended.count == 0 { none } else { ended.sum / F64(ended.count) }
+}

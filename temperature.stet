@@ -1,0 +1,33 @@
+// The table that corrects permeate flow for temperature.
+
+import arrays
+
+// The table has a row for each tenth of a degree from 0.0 to 45.0 °C.
+const last_row = 450
+const max_celsius = F64(last_row) / 10.0
+
+// What a flow at each row's temperature is multiplied by to give the flow at 25 °C.
+const factors: [F64; last_row + 1] = arrays.filled_by(row => polyamide_factor(F64(row) / 10.0))
+
+// The curve that membrane makers publish. They use 273 rather than 273.15, so this does too.
+fn polyamide_factor(celsius: F64) -> F64 {
+  slope = if celsius <= 25.0 { 3020.0 } else { 2640.0 }
+  (slope * (1.0 / (273.0 + celsius) - 1.0 / 298.0)).exp()
+}
+
+// Returns the factor for the nearest tenth of a degree, or none outside the table or for a NaN.
+pub fn factor(celsius: F64) -> F64? {
+  claim (result is not none) == (0.0 <= celsius <= 45.0)
+
+  factors[try nearest_row(celsius)]
+}
+
+fn nearest_row(celsius: F64) -> Int? {
+  claim (result is not none) == (0.0 <= celsius <= 45.0)
+  claim if result is some(row) { 0 <= row < factors.size }
+  claim if result is some(row) { (F64(row) - celsius * 10.0).abs() <= 0.500_001 }
+
+  // The range is tested before rounding, or 45.04 would pass for 45.0.
+  if not (0.0 <= celsius <= max_celsius) { return none }
+  (celsius * 10.0).round().to_int(0, last_row)
+}

@@ -11,6 +11,14 @@ pub data Sample {
 
 pub Sample is vector
 
+pub fn Sample.is_finite(self) -> Bool {
+  @feed_pressure.is_finite()
+    and @concentrate_pressure.is_finite()
+    and @permeate_pressure.is_finite()
+    and @permeate_flow.is_finite()
+    and @celsius.is_finite()
+}
+
 const zero = Sample {
   feed_pressure: 0.0,
   concentrate_pressure: 0.0,

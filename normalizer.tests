@@ -1,0 +1,83 @@
+const usual = Settings { reference_pressure: 10.0 }
+
+// Its net driving pressure is 10.
+const at_reference = Sample {
+  feed_pressure: 12.0,
+  concentrate_pressure: 10.0,
+  permeate_pressure: 1.0,
+  permeate_flow: 40.0,
+  celsius: 25.0,
+}
+
+fn normalized(sample: Sample) -> F64 { Normalizer.new(usual).flow(sample) }
+
+expect normalized(at_reference) == 40.0
+
+test "flow is scaled by reference over current net driving pressure" {
+  expect normalized(Sample { ..at_reference, feed_pressure: 32.0 }) == 20.0
+  expect normalized(Sample { ..at_reference, concentrate_pressure: 6.0 }) == 50.0
+  expect normalized(Sample { ..at_reference, permeate_pressure: 6.0 }) == 80.0
+}
+
+test "osmotic pressure comes off the net driving pressure" {
+  normalizer = Normalizer.new(Settings { ..usual, osmotic_pressure: 5.0 })
+  expect normalizer.flow(at_reference) == 80.0
+  expect normalizer.flow(Sample {
+    ..at_reference,
+    permeate_pressure: 6.0,
+  }) fails :no_driving_pressure
+}
+
+test "flow is corrected to the reference temperature" {
+  cold = Sample { ..at_reference, celsius: 10.0 }
+  expect normalized(cold).is_near(40.0 * 1.711, 0.02)
+
+  to_cold = Normalizer.new(Settings { ..usual, reference_celsius: 10.0 })
+  expect to_cold.flow(cold) == 40.0
+  expect to_cold.flow(at_reference).is_near(40.0 / 1.711, 0.02)
+}
+
+test "a net driving pressure of zero or less is rejected" {
+  sample = Sample { ..at_reference, permeate_pressure: each(11.0, 11.001, 500.0) }
+  expect normalized(sample) fails :no_driving_pressure
+}
+
+test "the table's ends are accepted, and what's past them is rejected" {
+  expect normalized(Sample { ..at_reference, celsius: each(0.0, 45.0) }) succeeds
+  outside = Sample { ..at_reference, celsius: each(-0.01, 45.01) }
+  expect normalized(outside) fails :temperature_outside_table
+}
+
+test "a NaN or an infinity is rejected in any field" {
+  bad = each(F64.nan(), F64.infinity(), -F64.infinity())
+  sample = each(
+    Sample { ..at_reference, feed_pressure: bad },
+    Sample { ..at_reference, concentrate_pressure: bad },
+    Sample { ..at_reference, permeate_pressure: bad },
+    Sample { ..at_reference, permeate_flow: bad },
+    Sample { ..at_reference, celsius: bad },
+  )
+
+  expect normalized(sample) fails :not_finite
+}
+
+test "an overflow isn't taken for a very high or a very low flow" {
+  huge = F64.max_value()
+  sample = each(
+    Sample { ..at_reference, permeate_flow: huge, celsius: 0.0 },
+    Sample { ..at_reference, feed_pressure: huge, concentrate_pressure: huge },
+    Sample { ..at_reference * 0.0, feed_pressure: 1e-320 },
+  )
+
+  expect normalized(sample) fails :overflow
+}
+
+test "a bad setting is named" {
+  bad = each(-1.0, F64.nan(), F64.infinity())
+  expect Normalizer.new(Settings { ..usual, reference_pressure: bad }) fails :reference_pressure
+  expect Normalizer.new(Settings { ..usual, reference_pressure: 0.0 }) fails :reference_pressure
+  expect Normalizer.new(Settings { ..usual, reference_celsius: bad }) fails :reference_celsius
+  expect Normalizer.new(Settings { ..usual, osmotic_pressure: bad }) fails :osmotic_pressure
+}
+
+expect "{BadSetting.reference_celsius}" == "reference_celsius has to be from 0 to 45"

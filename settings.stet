@@ -1,0 +1,24 @@
+// What an installation chooses, and why a choice may be refused.
+
+// Pressures are in the same unit as the samples'.
+pub data Settings {
+  // The net driving pressure that flow is normalized to. It has to be above 0.
+  reference_pressure: F64,
+
+  // The temperature that flow is normalized to. It has to be within the table.
+  reference_celsius: F64 = 25.0,
+
+  // The mean osmotic pressure across the membranes, which the net driving pressure leaves out.
+  osmotic_pressure: F64 = 0.0,
+}
+
+// Each case is named after the field that's wrong.
+pub table BadSetting | requirement: Str {
+  reference_pressure | "finite and above 0"
+  reference_celsius  | "from 0 to 45"
+  osmotic_pressure   | "finite and at least 0"
+}
+
+pub BadSetting is Shown {
+  fn text(self) -> Text { "{@name} has to be {@requirement}" }
+}

@@ -1,0 +1,27 @@
+// Learns the normalized flow of clean membranes, as the mean of the first samples after a cleaning.
+
+pub type Baseline { pub readonly needed: Int, pub readonly learned: Int, mean: F64 }
+  where needed >= 1, 0 <= learned <= needed
+
+pub fn Baseline.new(needed: Int) -> Baseline {
+  require needed >= 1
+
+  Baseline { needed, learned: 0, mean: 0.0 }
+}
+
+// Returns none until enough samples have been learned.
+pub fn Baseline.flow(self) -> F64? {
+  if @learned == @needed { @mean } else { none }
+}
+
+pub fn Baseline.learn(edit self, flow: F64) {
+  require @learned < @needed
+
+  // A skid may be pressurized before its permeate valve opens. A baseline that took in those
+  // samples would be too low, and would hide fouling until the next cleaning.
+  if flow <= 0.0 { return }
+
+  // Unlike a sum, a running mean can't overflow.
+  @learned += 1
+  @mean += (flow - @mean) / F64(@learned)
+}

@@ -1,13 +1,4 @@
-const usual = Settings { reference_pressure: 10.0 }
-
-// Its net driving pressure is 10.
-const at_reference = Sample {
-  feed_pressure: 12.0,
-  concentrate_pressure: 10.0,
-  permeate_pressure: 1.0,
-  permeate_flow: 40.0,
-  celsius: 25.0,
-}
+import ./fixtures { at_reference, usual }
 
 fn normalized(sample: Sample) -> F64 { Normalizer.new(usual).flow(sample) }
 

@@ -10,6 +10,18 @@ pub data Settings {
 
   // The mean osmotic pressure across the membranes, which the net driving pressure leaves out.
   osmotic_pressure: F64 = 0.0,
+
+  // How many samples are averaged into a baseline. It has to be at least 1.
+  baseline_samples: Int,
+
+  // A sample is low if its normalized flow is below this fraction of the baseline, such as 0.9.
+  trip_fraction: F64,
+
+  // How many low samples in a row raise a cleaning request. It has to be at least 1.
+  sustained_samples: Int,
+
+  // At least this many accepted samples lie between one request and the next.
+  hysteresis_samples: Int,
 }
 
 // Each case is named after the field that's wrong.
@@ -17,6 +29,10 @@ pub table BadSetting | requirement: Str {
   reference_pressure | "finite and above 0"
   reference_celsius  | "from 0 to 45"
   osmotic_pressure   | "finite and at least 0"
+  baseline_samples   | "at least 1"
+  trip_fraction      | "above 0 and at most 1"
+  sustained_samples  | "at least 1"
+  hysteresis_samples | "at least 0"
 }
 
 pub BadSetting is Shown {

@@ -1,10 +1,98 @@
 // Tells the controller of a reverse-osmosis skid when its membranes need cleaning.
+//
+// Make a Monitor, pass one Sample to `observe` in each interval, and call `acknowledge_cleaning`
+// when an operator has cleaned the membranes.
 
 pub module
 
 must only panic explicitly
 
+import ./baseline { Baseline }
+import ./normalizer { Normalizer }
 import ./sample
+import ./settings
+import ./trip { Trip }
 
 pub type Sample = sample.Sample
 pub type Interval = sample.Interval
+pub type Settings = settings.Settings
+pub type BadSetting = settings.BadSetting
+pub type Rejection = normalizer.Rejection
+
+// What came of a sample. Each F64 is its normalized flow.
+pub type Outcome =
+  | rejected(Rejection)  // The monitor is just as it was before.
+  | learning(F64)        // There was no baseline yet to compare it with.
+  | normal(F64)
+  | low(F64)  // It's below the trip fraction of the baseline, but raises no request.
+  | cleaning_request(F64)
+
+// Watches one skid. It holds only numbers, so it needs no heap.
+pub type Monitor {
+  normalizer: Normalizer,
+  baseline: Baseline,
+  trip_fraction: F64,
+  trip: Trip,
+
+  // True from a cleaning request until the next acknowledgement.
+  pub readonly needs_cleaning: Bool,
+}
+
+// The membranes are taken to be clean, so the first samples become the baseline.
+pub fn Monitor.new(chosen: Settings) -> Monitor fails BadSetting {
+  claim never allocates
+
+  flow_normalizer = Normalizer.new(chosen)
+  if chosen.baseline_samples < 1 { fail :baseline_samples }
+  if not (0.0 < chosen.trip_fraction <= 1.0) { fail :trip_fraction }
+  if chosen.sustained_samples < 1 { fail :sustained_samples }
+  if chosen.hysteresis_samples < 0 { fail :hysteresis_samples }
+
+  Monitor {
+    normalizer: flow_normalizer,
+    baseline: Baseline.new(chosen.baseline_samples),
+    trip_fraction: chosen.trip_fraction,
+    trip: Trip.new(chosen.sustained_samples, chosen.hysteresis_samples),
+    needs_cleaning: false,
+  }
+}
+
+// Handles one interval's sample. A rejection is a result and not a failure, since it's what every
+// sample comes to while the skid is stopped.
+pub fn Monitor.observe(edit self, reading: Sample) -> Outcome {
+  claim never allocates
+  claim never frees
+  claim never panics
+  claim terminates
+  claim if result is :rejected(_) { identical(self, old self) }
+
+  flow = @normalizer.flow(reading) catch reason { return :rejected(reason) }
+  clean_flow = @baseline_flow() else {
+    @baseline.learn(flow)
+    _ = @trip.count(is_low: false)  // The hysteresis window runs on while a baseline is learned.
+    return :learning(flow)
+  }
+
+  is_low = flow < @trip_fraction * clean_flow
+  if @trip.count(is_low) {
+    @needs_cleaning = true
+    return :cleaning_request(flow)
+  }
+
+  if is_low { :low(flow) } else { :normal(flow) }
+}
+
+// Starts a fresh baseline, whether or not a cleaning was requested.
+pub fn Monitor.acknowledge_cleaning(edit self) {
+  claim never allocates
+  claim never frees
+  claim never panics
+  claim @baseline_flow() is none and not @needs_cleaning
+
+  @baseline = Baseline.new(@baseline.needed)
+  @trip.forget_low_run()
+  @needs_cleaning = false
+}
+
+// The normalized flow after the last cleaning, or none while that's being learned.
+pub fn Monitor.baseline_flow(self) -> F64? { @baseline.flow() }

@@ -1,0 +1,77 @@
+import ./fixtures { at_reference, usual }
+
+// With the usual settings, this has a baseline of 40, and a flow below 30 is low.
+fn monitor_with_baseline() -> Monitor {
+  var monitor = Monitor.new(usual)
+  expect monitor.observe_flow(38.0) == :learning(38.0) and monitor.baseline_flow() is none
+  expect monitor.observe_flow(42.0) == :learning(42.0) and monitor.baseline_flow() == 40.0
+  monitor
+}
+
+fn Monitor.observe_flow(edit self, flow: F64) -> Outcome {
+  @observe(Sample { ..at_reference, permeate_flow: flow })
+}
+
+test "a sustained decline raises a request, which stands until it's acknowledged" {
+  var monitor = monitor_with_baseline()
+  for _ in 0..2 {
+    expect monitor.observe_flow(29.0) == :low(29.0) and not monitor.needs_cleaning
+  }
+
+  expect monitor.observe_flow(28.0) == :cleaning_request(28.0) and monitor.needs_cleaning
+  expect monitor.observe_flow(40.0) == :normal(40.0) and monitor.needs_cleaning
+  monitor.acknowledge_cleaning()
+  expect not monitor.needs_cleaning
+}
+
+test "a flow exactly at the fraction isn't low, and one that's zero or reversed is" {
+  var monitor = monitor_with_baseline()
+  expect monitor.observe_flow(30.0) == :normal(30.0)
+  flow = each(29.999_999, 0.0, -0.1)
+  expect monitor.observe_flow(flow) == :low(flow)
+}
+
+test "cold water at a low pressure isn't taken for fouling" {
+  var monitor = monitor_with_baseline()
+  winter = Sample { ..at_reference, permeate_pressure: 6.0, permeate_flow: 11.69, celsius: 10.0 }
+  for _ in 0..20 {
+    expect monitor.observe(winter) is :normal(flow) and flow.is_near(40.0, 0.02)
+  }
+}
+
+test "raising the pressure doesn't hide fouling" {
+  var monitor = monitor_with_baseline()
+  expect monitor.observe(Sample { ..at_reference, feed_pressure: 32.0 }) == :low(20.0)
+}
+
+test "rejected samples neither add to a low run nor break it" {
+  var monitor = monitor_with_baseline()
+  stopped = Sample { ..at_reference * 0.0, celsius: 20.0 }
+  scalding = Sample { ..at_reference, permeate_flow: 1.0, celsius: 80.0 }
+  for _ in 0..2 {
+    expect monitor.observe_flow(20.0) == :low(20.0)
+    expect monitor.observe(stopped) == :rejected(:no_driving_pressure)
+    expect monitor.observe(scalding) == :rejected(:temperature_outside_table)
+  }
+
+  expect monitor.observe_flow(20.0) == :cleaning_request(20.0)
+}
+
+test "a cleaning starts a fresh baseline, but doesn't end the window" {
+  var monitor = monitor_with_baseline()
+  for _ in 0..3 { _ = monitor.observe_flow(20.0) }
+  monitor.acknowledge_cleaning()
+  for _ in 0..2 { expect monitor.observe_flow(60.0) == :learning(60.0) }
+  expect monitor.baseline_flow() == 60.0
+  for _ in 0..4 { expect monitor.observe_flow(40.0) == :low(40.0) }
+  expect monitor.observe_flow(40.0) == :cleaning_request(40.0)
+}
+
+test "a bad setting is named" {
+  expect Monitor.new(Settings { ..usual, reference_pressure: 0.0 }) fails :reference_pressure
+  expect Monitor.new(Settings { ..usual, baseline_samples: 0 }) fails :baseline_samples
+  expect Monitor.new(Settings { ..usual, sustained_samples: 0 }) fails :sustained_samples
+  expect Monitor.new(Settings { ..usual, hysteresis_samples: -1 }) fails :hysteresis_samples
+  trip_fraction = each(0.0, 1.001, 90.0, F64.nan())
+  expect Monitor.new(Settings { ..usual, trip_fraction }) fails :trip_fraction
+}

@@ -29,10 +29,11 @@ pub type Outcome =
 
 // Watches one skid. It holds only numbers, so it needs no heap.
 pub type Monitor {
-  normalizer: Normalizer,
-  baseline: Baseline,
-  trip_fraction: F64,
-  trip: Trip,
+  // The invariants in proved.stet read these.
+  internal readonly normalizer: Normalizer,
+  internal readonly baseline: Baseline,
+  internal readonly trip_fraction: F64,
+  internal readonly trip: Trip,
 
   // True from a cleaning request until the next acknowledgement.
   pub readonly needs_cleaning: Bool,
@@ -65,6 +66,9 @@ pub fn Monitor.observe(edit self, reading: Sample) -> Outcome {
   claim never panics
   claim terminates
   claim if result is :rejected(_) { identical(self, old self) }
+  claim if (old self).baseline_flow() is not none {
+    identical(@baseline_flow(), (old self).baseline_flow())
+  }
 
   flow = @normalizer.flow(reading) catch reason { return :rejected(reason) }
   clean_flow = @baseline_flow() else {

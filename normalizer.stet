@@ -11,7 +11,11 @@ pub type Rejection =
   | temperature_outside_table
   | overflow  // The net driving pressure or the normalized flow is too large for an F64.
 
-pub type Normalizer { reference_pressure: F64, reference_factor: F64, osmotic_pressure: F64 }
+pub type Normalizer {
+  pub readonly reference_pressure: F64,
+  reference_factor: temperature.Factor,
+  pub readonly osmotic_pressure: F64,
+}
 
 pub fn Normalizer.new(settings: Settings) -> Normalizer fails BadSetting {
   Settings { reference_pressure, reference_celsius, osmotic_pressure, .. } = settings

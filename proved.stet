@@ -107,3 +107,37 @@ pub fn baseline_is_learned_on_time(settings: Settings, events: [Event]) -> Bool 
 
   true
 }
+
+// Whatever came before it, a sample without driving pressure or outside the table is rejected, and
+// one that a real skid could give is accepted.
+pub fn only_bad_samples_are_rejected(
+  settings: Settings,
+  events: [Event],
+  sample: Sample,
+) -> Outcome {
+  spec pressure = (sample.feed_pressure + sample.concentrate_pressure) / 2.0
+    - sample.permeate_pressure
+    - settings.osmotic_pressure
+  spec is_in_table = 0.0 <= sample.celsius <= 45.0
+  spec is_realistic = sample.feed_pressure.abs() <= 1e12
+    and sample.concentrate_pressure.abs() <= 1e12
+    and sample.permeate_pressure.abs() <= 1e12
+    and sample.permeate_flow.abs() <= 1e12
+    and settings.osmotic_pressure <= 1e12
+    and settings.reference_pressure <= 1e12
+
+  claim if succeeds and not (pressure > 0.0 and is_in_table) { result is :rejected(_) }
+  claim if succeeds and pressure >= 1e-12 and is_in_table and is_realistic {
+    result is not :rejected(_)
+  }
+
+  var monitor = Monitor.new(settings)
+  for event in events {
+    invariant identical(monitor.normalizer.reference_pressure, settings.reference_pressure)
+    invariant identical(monitor.normalizer.osmotic_pressure, settings.osmotic_pressure)
+
+    _ = apply(edit monitor, event)
+  }
+
+  monitor.observe(sample)
+}

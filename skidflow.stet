@@ -42,6 +42,14 @@ pub type Monitor {
 // The membranes are taken to be clean, so the first samples become the baseline.
 pub fn Monitor.new(chosen: Settings) -> Monitor fails BadSetting {
   claim never allocates
+  claim succeeds
+    == (0.0 < chosen.reference_pressure < F64.infinity()
+      and 0.0 <= chosen.reference_celsius <= 45.0
+      and 0.0 <= chosen.osmotic_pressure < F64.infinity()
+      and chosen.baseline_samples >= 1
+      and 0.0 < chosen.trip_fraction <= 1.0
+      and chosen.sustained_samples >= 1
+      and chosen.hysteresis_samples >= 0)
 
   flow_normalizer = Normalizer.new(chosen)
   if chosen.baseline_samples < 1 { fail :baseline_samples }

@@ -6,8 +6,12 @@ import arrays
 const last_row = 450
 const max_celsius = F64(last_row) / 10.0
 
-// What a flow at each row's temperature is multiplied by to give the flow at 25 °C.
-const factors: [F64; last_row + 1] = arrays.filled_by(row => polyamide_factor(F64(row) / 10.0))
+// What a flow is multiplied by to give the flow at 25 °C. The range lets a proof rule out overflow.
+pub type Factor = F64 where 0.5 <= it <= 3.0
+
+const factors: [Factor; last_row + 1] = arrays.filled_by(row => {
+  Factor.of(polyamide_factor(F64(row) / 10.0)) else panic("the curve leaves Factor's range")
+})
 
 // The curve that membrane makers publish. They use 273 rather than 273.15, so this does too.
 fn polyamide_factor(celsius: F64) -> F64 {
@@ -16,7 +20,7 @@ fn polyamide_factor(celsius: F64) -> F64 {
 }
 
 // Returns the factor for the nearest tenth of a degree, or none outside the table or for a NaN.
-pub fn factor(celsius: F64) -> F64? {
+pub fn factor(celsius: F64) -> Factor? {
   claim (result is not none) == (0.0 <= celsius <= 45.0)
 
   factors[try nearest_row(celsius)]

@@ -1,7 +1,11 @@
 // Learns the normalized flow of clean membranes, as the mean of the first samples after a cleaning.
 
+import bytes { Bytes }
+
 pub type Baseline { pub readonly needed: Int, pub readonly learned: Int, mean: F64 }
   where needed >= 1, 0 <= learned <= needed
+
+pub Baseline is Bytes
 
 pub fn Baseline.new(needed: Int) -> Baseline {
   require needed >= 1

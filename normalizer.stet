@@ -1,5 +1,6 @@
 // Works out the flow that a sample would have had at the reference temperature and pressure.
 
+import bytes { Bytes }
 import ./sample { Sample }
 import ./settings { BadSetting, Settings }
 import ./temperature
@@ -15,7 +16,9 @@ pub type Normalizer {
   pub readonly reference_pressure: F64,
   reference_factor: temperature.Factor,
   pub readonly osmotic_pressure: F64,
-}
+} where 0.0 < reference_pressure < F64.infinity(), 0.0 <= osmotic_pressure < F64.infinity()
+
+pub Normalizer is Bytes
 
 pub fn Normalizer.new(settings: Settings) -> Normalizer fails BadSetting {
   Settings { reference_pressure, reference_celsius, osmotic_pressure, .. } = settings

@@ -7,6 +7,7 @@ pub module
 
 must only panic explicitly
 
+import bytes { Bytes }
 import ./baseline { Baseline }
 import ./normalizer { Normalizer }
 import ./sample
@@ -37,7 +38,11 @@ pub type Monitor {
 
   // True from a cleaning request until the next acknowledgement.
   pub readonly needs_cleaning: Bool,
-}
+} where 0.0 < trip_fraction <= 1.0
+
+// A controller can save its monitor, so that after a restart it doesn't learn a baseline from
+// membranes that are already fouled.
+pub Monitor is Bytes
 
 // The membranes are taken to be clean, so the first samples become the baseline.
 pub fn Monitor.new(chosen: Settings) -> Monitor fails BadSetting {

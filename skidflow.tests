@@ -75,3 +75,23 @@ test "a bad setting is named" {
   trip_fraction = each(0.0, 1.001, 90.0, F64.nan())
   expect Monitor.new(Settings { ..usual, trip_fraction }) fails :trip_fraction
 }
+
+test "a restart keeps the baseline, the low run and the window" {
+  var monitor = monitor_with_baseline()
+  for n in 1..=10 {
+    monitor = bytes.try_decode<Monitor>(bytes.encode(monitor)) else panic("it doesn't read back")
+    expect monitor.observe_flow(20.0)
+      == if n == 3 or n == 10 { :cleaning_request(20.0) } else { :low(20.0) }
+  }
+}
+
+test "a saved monitor that's cut short is refused" {
+  saved = bytes.encode(monitor_with_baseline())
+  for size in 0..saved.size { expect bytes.try_decode<Monitor>(saved[..size]) is none }
+}
+
+test "a saved monitor whose trip fraction is out of range is refused" {
+  saved = bytes.encode(monitor_with_baseline())
+  damaged = saved.replace(F64(0.75).bits().le_bytes(), F64(75.0).bits().le_bytes())
+  expect damaged != saved and bytes.try_decode<Monitor>(damaged) is none
+}

@@ -1,5 +1,7 @@
 // Decides when a run of low samples raises a cleaning request. It only sees accepted samples.
 
+import bytes { Bytes }
+
 pub type Trip {
   pub readonly sustained_samples: Int,
   pub readonly hysteresis_samples: Int,
@@ -13,6 +15,8 @@ pub type Trip {
   where sustained_samples >= 1,
     0 <= low_run <= sustained_samples,
     0 <= window_left <= hysteresis_samples
+
+pub Trip is Bytes
 
 pub fn Trip.new(sustained_samples: Int, hysteresis_samples: Int) -> Trip {
   require sustained_samples >= 1, hysteresis_samples >= 0

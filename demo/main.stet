@@ -1,0 +1,59 @@
+// Runs a simulated skid for half a year. Its membranes foul steadily while the water warms, so the
+// raw flow keeps rising and only the normalized flow shows the decline.
+
+import random
+import skidflow { Interval, Monitor, Sample, Settings }
+
+// Pressures are in bar and flows in m³/h, and an interval is an hour.
+const settings = Settings {
+  reference_pressure: 10.0,
+  osmotic_pressure: 2.0,
+  baseline_samples: 24,
+  trip_fraction: 0.9,
+  sustained_samples: 12,
+  hysteresis_samples: 48,
+}
+
+// Stands in for the real sensors. The skid stops from 2:00 to 3:00 each night.
+fn read_sensors(day: Int, hour: Int, days_of_fouling: Int, edit noise: random.Rng) -> Sample {
+  celsius = 8.0 + 0.1 * F64(day)
+  feed_pressure = if hour == 2 { 0.0 } else { 13.5 + noise.float() }
+  concentrate_pressure = feed_pressure * 0.85
+  driving_pressure = max((feed_pressure + concentrate_pressure) / 2.0 - 2.5, 0.0)
+  permeability = 4.0 * 1.035.pow(celsius - 25.0) * (1.0 - 0.002 * F64(days_of_fouling))
+  permeate_flow = permeability * driving_pressure * (0.99 + 0.02 * noise.float())
+  Sample { feed_pressure, concentrate_pressure, permeate_pressure: 0.5, permeate_flow, celsius }
+}
+
+fn main() {
+  var monitor = Monitor.new(settings), interval = Interval.new(), noise = random.new(1)
+  var cleaned_on = 0, rejected = 0
+  for day in 0..180 {
+    for hour in 0..24 {
+      for _ in 0..60 {
+        interval.add(read_sensors(day, hour, day - cleaned_on, edit noise))
+      }
+
+      sample = interval.finish() else continue
+      match monitor.observe(sample) {
+        :rejected(_) => rejected += 1
+        :learning(_) | :normal(_) | :low(_) => {}
+        :cleaning_request(flow) => report_request(day, sample.permeate_flow, flow)
+      }
+    }
+
+    // The operator cleans on the next weekly visit.
+    if day % 7 == 6 and monitor.needs_cleaning {
+      Console.print("day {day}: cleaned")
+      monitor.acknowledge_cleaning()
+      cleaned_on = day
+    }
+  }
+
+  Console.print("{rejected} samples were rejected while the skid was stopped")
+}
+
+fn report_request(day: Int, raw: F64, normalized: F64) {
+  flows = "raw flow {raw.to_fixed(1)}, normalized {normalized.to_fixed(1)}"
+  Console.print("day {day}: cleaning requested ({flows})")
+}

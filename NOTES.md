@@ -15,3 +15,12 @@
 5. Once learned, the baseline stays put until I acknowledge a cleaning, which starts a fresh one.
 6. The temperature lookup always falls within the table, and no sample can crash the controller.
 7. Handling a sample never allocates or frees memory.
+
+## Other rules
+- A sample with a NaN or infinite reading is rejected too, as is one whose arithmetic overflows.
+- A temperature is tested against the table's ends before it's rounded, so 45.01 °C is rejected. One that's halfway between two tenths rounds up.
+- A flow exactly at the trip fraction isn't low. A flow of zero or less, with driving pressure behind it, is low, but is left out of a baseline that's being learned.
+- No request is raised while a baseline is being learned, though those samples use up the hysteresis window.
+- A cleaning may be acknowledged without a request. It ends any run of low samples.
+- An `Interval` averages every reading that it's given, and only the mean is accepted or rejected. So leave out readings that are known to be bad, such as those of a flush.
+- A saved monitor includes its settings, so new settings need a new monitor and a new baseline. The saved bytes have no checksum.

@@ -22,7 +22,6 @@ pub fn requests_are_a_window_apart(settings: Settings, events: [Event]) -> Bool 
 
   var monitor = Monitor.new(settings), since_request: Int? = none
   for event in events {
-    invariant monitor.trip.hysteresis_samples == settings.hysteresis_samples
     invariant if since_request is some(n) {
       n + monitor.trip.window_left >= settings.hysteresis_samples
     }
@@ -48,9 +47,6 @@ pub fn requests_follow_sustained_declines(settings: Settings, events: [Event]) -
 
   var monitor = Monitor.new(settings), low_run = 0, since_request: Int? = none
   for event in events {
-    invariant identical(monitor.trip_fraction, settings.trip_fraction)
-    invariant monitor.trip.sustained_samples == settings.sustained_samples
-    invariant monitor.trip.hysteresis_samples == settings.hysteresis_samples
     invariant monitor.trip.low_run == min(low_run, settings.sustained_samples)
     invariant monitor.trip.window_left
       == if since_request is some(n) { max(settings.hysteresis_samples - n, 0) } else { 0 }

@@ -1,7 +1,5 @@
 // The table that corrects permeate flow for temperature.
 
-import arrays
-
 // The table has a row for each tenth of a degree from 0.0 to 45.0 °C.
 const last_row = 450
 const max_celsius = F64(last_row) / 10.0
@@ -9,9 +7,13 @@ const max_celsius = F64(last_row) / 10.0
 // What a flow is multiplied by to give the flow at 25 °C. The range lets a proof rule out overflow.
 pub type Factor = F64 where 0.5 <= it <= 3.0
 
-const factors: [Factor; last_row + 1] = arrays.filled_by(row => {
-  Factor.of(polyamide_factor(F64(row) / 10.0)) else panic("the curve leaves Factor's range")
-})
+const factors: [Factor; last_row + 1] = build_table() else panic("the curve leaves Factor's range")
+
+fn build_table() -> [Factor; last_row + 1]? {
+  var rows: [Factor; last_row + 1] = [1.0; last_row + 1]
+  for row in 0..=last_row { rows[row] = try Factor.of(polyamide_factor(F64(row) / 10.0)) }
+  rows
+}
 
 // The curve that membrane makers publish. They use 273 rather than 273.15, so this does too.
 fn polyamide_factor(celsius: F64) -> F64 {

@@ -12,7 +12,7 @@
 2. A sample whose net driving pressure is zero or less, or whose temperature is outside the table, is rejected and never counts toward a trip.
 3. I'm only asked to clean after normalized flow has stayed below the configured fraction of baseline for the sustained count.
 4. A decline that lasts is never missed.
-5. Once learned, the baseline stays put until I acknowledge a cleaning, which starts a fresh one.
+5. A baseline is finite and above zero. Once learned, it stays put until I acknowledge a cleaning, which starts a fresh one.
 6. The temperature lookup always falls within the table, and no sample can crash the controller.
 7. Handling a sample never allocates or frees memory.
 
@@ -23,4 +23,4 @@
 - No request is raised while a baseline is being learned, though those samples use up the hysteresis window.
 - A cleaning may be acknowledged without a request. It ends any run of low samples.
 - An `Interval` averages every reading that it's given, and only the mean is accepted or rejected. So leave out readings that are known to be bad, such as those of a flush.
-- A saved monitor includes its settings, so new settings need a new monitor and a new baseline. The saved bytes have no checksum.
+- A saved monitor includes its settings, so new settings need a new monitor and a new baseline. The saved bytes have no checksum. They're refused if they hold a value that's out of range, such as a baseline that's zero, negative, infinite or NaN.

@@ -4,6 +4,9 @@ import bytes { Bytes }
 
 pub type Baseline { pub readonly needed: Int, pub readonly learned: Int, mean: F64 }
   where needed >= 1, 0 <= learned <= needed
+  // Nothing is low beside a baseline of zero or NaN, so fouling would go unseen. A saved baseline
+  // that breaks this is refused when it's read.
+  claim if @learned == 0 { @mean == 0.0 } else { 0.0 < @mean < F64.infinity() }
 
 pub Baseline is Bytes
 
@@ -20,6 +23,7 @@ pub fn Baseline.flow(self) -> F64? {
 
 pub fn Baseline.learn(edit self, flow: F64) {
   require @learned < @needed
+  proved require flow.is_finite()
 
   // A skid may be pressurized before its permeate valve opens. A baseline that took in those
   // samples would be too low, and would hide fouling until the next cleaning.
@@ -27,5 +31,9 @@ pub fn Baseline.learn(edit self, flow: F64) {
 
   // Unlike a sum, a running mean can't overflow.
   @learned += 1
-  @mean += (flow - @mean) / F64(@learned)
+  mean = @mean + (flow - @mean) / F64(@learned)
+
+  // The new mean already lies between the old one and the flow. The clamp lets the prover see that
+  // for the largest and smallest floats, whose rounding it can't follow.
+  @mean = mean.clamp(min(@mean, flow), max(@mean, flow))
 }

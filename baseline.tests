@@ -27,3 +27,17 @@ test "a baseline lies between the least and the greatest of its flows" (numbers:
     and flows.any(flow => flow <= mean)
     and flows.any(flow => flow >= mean)
 }
+
+// The first release had no clamp, so this also shows that the baselines it saved are still valid.
+test "the clamp never changes a mean" (a: F64, b: F64) {
+  largest = F64.max_value()
+  mean = each(a.abs(), 5e-324, 1e-323, 1.5e-323, largest / 2.0, largest)
+  flow = each(b.abs(), 5e-324, 1e-323, 1.5e-323, largest / 2.0, largest)
+  if not (0.0 < mean < F64.infinity() and 0.0 < flow < F64.infinity()) { return }
+
+  for learned in [1, 2, 1000, Int.max_value() - 1] {
+    var baseline = Baseline { needed: learned + 1, learned, mean }
+    baseline.learn(flow)
+    expect baseline.flow() == mean + (flow - mean) / F64(learned + 1)
+  }
+}

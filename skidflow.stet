@@ -112,4 +112,8 @@ pub fn Monitor.acknowledge_cleaning(edit self) {
 }
 
 // The normalized flow after the last cleaning, or none while that's being learned.
-pub fn Monitor.baseline_flow(self) -> F64? { @baseline.flow() }
+pub fn Monitor.baseline_flow(self) -> F64? {
+  claim if result is some(flow) { 0.0 < flow < F64.infinity() }
+
+  @baseline.flow()
+}

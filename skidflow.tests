@@ -1,3 +1,4 @@
+import codec
 import ./fixtures { at_reference, usual }
 
 // With the usual settings, this has a baseline of 40, and a flow below 30 is low.
@@ -94,4 +95,26 @@ test "a saved monitor whose trip fraction is out of range is refused" {
   saved = bytes.encode(monitor_with_baseline())
   damaged = saved.replace(F64(0.75).bits().le_bytes(), F64(75.0).bits().le_bytes())
   expect damaged != saved and bytes.try_decode<Monitor>(damaged) is none
+}
+
+test "a saved monitor whose baseline isn't finite and above zero is refused" {
+  var half_learned = Monitor.new(usual)
+  _ = half_learned.observe_flow(40.0)
+  saved = bytes.encode(each(monitor_with_baseline(), half_learned))
+  bad = each(-40.0, 0.0, -0.0, F64.nan(), F64.infinity(), -F64.infinity())
+  damaged = saved.replace(F64(40.0).bits().le_bytes(), bad.bits().le_bytes())
+  expect damaged != saved and bytes.try_decode<Monitor>(damaged) is none
+}
+
+// It had the usual settings, and had seen flows of 38, 42, 20, 20, 20 and 20.
+const saved_by_first_release = "851d05431e7e43ba75819ce2000000000000e83f01848f2bf03590381488030305"
+  + "0683f63b8ab7d1c802e2000000000000444002830f752d8525a6e2000000000000f03fe200000000000000"
+  + "00e20000000000002440"
+
+test "a monitor that the first release saved carries on where it stopped" {
+  saved = codec.from_hex(saved_by_first_release) else panic("it isn't hex")
+  var monitor = bytes.try_decode<Monitor>(saved) else panic("it doesn't read back")
+  expect monitor.baseline_flow() == 40.0 and monitor.needs_cleaning
+  for _ in 0..5 { expect monitor.observe_flow(20.0) == :low(20.0) }
+  expect monitor.observe_flow(20.0) == :cleaning_request(20.0)
 }

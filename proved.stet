@@ -66,7 +66,7 @@ pub fn requests_follow_sustained_declines(settings: Settings, events: [Event]) -
       :learning(flow) | :normal(flow) | :low(flow) | :cleaning_request(flow) => flow
     }
 
-    is_low = baseline is some(clean) and flow < settings.trip_fraction * clean
+    is_low = baseline is some(clean) and (flow < settings.trip_fraction * clean or flow <= 0.0)
     low_run = if is_low { low_run + 1 } else { 0 }
     is_in_window = since_request is some(n) and n < settings.hysteresis_samples
     is_due = low_run >= settings.sustained_samples and not is_in_window

@@ -83,6 +83,23 @@ pub fn Monitor.observe(edit self, reading: Sample) -> Outcome {
     identical(@baseline_flow(), (old self).baseline_flow())
   }
 
+  // Only a request sets `needs_cleaning`, and no sample clears it.
+  claim @needs_cleaning == (old @needs_cleaning or result is :cleaning_request(_))
+
+  // The outcome says how the flow compares with the baseline.
+  spec known = (old self).baseline_flow()
+
+  claim match result {
+    :rejected(_) => true
+    :learning(_) => known is none
+    :normal(flow) => known is some(clean) and flow >= @trip_fraction * clean
+    :low(flow) | :cleaning_request(flow) =>
+      known is some(clean) and (flow < @trip_fraction * clean or flow <= 0.0)
+  }
+
+  // Membranes that pass no water are never called normal.
+  claim if result is :normal(flow) { flow > 0.0 }
+
   flow = @normalizer.flow(reading) catch reason { return :rejected(reason) }
   clean_flow = @baseline_flow() else {
     @baseline.learn(flow)
@@ -90,7 +107,8 @@ pub fn Monitor.observe(edit self, reading: Sample) -> Outcome {
     return :learning(flow)
   }
 
-  is_low = flow < @trip_fraction * clean_flow
+  // A tiny fraction of a tiny baseline rounds to zero, and no flow at all still has to be low.
+  is_low = flow < @trip_fraction * clean_flow or flow <= 0.0
   if @trip.count(is_low) {
     @needs_cleaning = true
     return :cleaning_request(flow)

@@ -32,6 +32,14 @@ test "a flow exactly at the fraction isn't low, and one that's zero or reversed 
   expect monitor.observe_flow(flow) == :low(flow)
 }
 
+test "no flow is low even if the fraction of baseline rounds to zero" {
+  (trip_fraction, clean) = each((1.5e-323, 0.1), (0.4, 5e-324))
+  var monitor = Monitor.new(Settings { ..usual, trip_fraction, sustained_samples: 1 })
+  for _ in 0..2 { expect monitor.observe_flow(clean) == :learning(clean) }
+  expect monitor.observe_flow(clean) == :normal(clean)
+  expect monitor.observe_flow(0.0) == :cleaning_request(0.0)
+}
+
 test "cold water at a low pressure isn't taken for fouling" {
   var monitor = monitor_with_baseline()
   winter = Sample { ..at_reference, permeate_pressure: 6.0, permeate_flow: 11.69, celsius: 10.0 }

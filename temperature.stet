@@ -25,6 +25,13 @@ fn polyamide_factor(celsius: F64) -> F64 {
 pub fn factor(celsius: F64) -> Factor? {
   claim (result is not none) == (0.0 <= celsius <= 45.0)
 
+  // Within a millionth of a row of halfway, this allows either neighbor.
+  claim if result is some(found) {
+    any row in 0..=450 {
+      (F64(row) - celsius * 10.0).abs() <= 0.500_001 and found == factors[row]
+    }
+  }
+
   factors[try nearest_row(celsius)]
 }
 
@@ -37,3 +44,12 @@ fn nearest_row(celsius: F64) -> Int? {
   if not (0.0 <= celsius <= max_celsius) { return none }
   (celsius * 10.0).round().to_int(0, last_row)
 }
+
+// The build works these out, since a proof can't follow `exp`.
+const follows_curve: Bool = every row in 0..=450 {
+  factors[row] == polyamide_factor(F64(row) / 10.0)
+}
+
+const falls_with_heat: Bool = every row in 1..=450 { factors[row] < factors[row - 1] }
+
+pub proof fn each_row_holds_its_own_factor() { claim follows_curve and falls_with_heat }

@@ -25,3 +25,7 @@ test nearest_row {
 test "a broken thermometer has no factor" {
   expect factor(each(F64.nan(), F64.infinity(), -F64.infinity())) is none
 }
+
+test "a temperature halfway between two tenths gets the warmer one's factor" {
+  for row in 0..450 { expect factor((F64(row) + 0.5) / 10.0) == factors[row + 1] }
+}

@@ -3,6 +3,7 @@
 
 import random
 import skidflow { Monitor, Outcome, Sample, Settings }
+import ../fixtures { at_reference, usual }
 
 type Model {
   settings: Settings,
@@ -105,5 +106,13 @@ test "the monitor agrees with a plain version over a long history" (seed: u32) {
 
     expect monitor.needs_cleaning
       == model.requests.last_items(model.flows_since_cleaning.size).has(true)
+  }
+}
+
+test "the monitor agrees with the plain version at each tenth of a degree" {
+  for tenths in 0..=450 {
+    var monitor = Monitor.new(usual), model = Model { settings: usual }
+    sample = Sample { ..at_reference, celsius: F64(tenths) / 10.0 }
+    expect agree(monitor.observe(sample), model.observe(sample))
   }
 }

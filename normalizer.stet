@@ -14,13 +14,36 @@ pub type Rejection =
 
 pub type Normalizer {
   pub readonly reference_pressure: F64,
-  reference_factor: temperature.Factor,
+  pub readonly reference_factor: temperature.Factor,
   pub readonly osmotic_pressure: F64,
 } where 0.0 < reference_pressure < F64.infinity(), 0.0 <= osmotic_pressure < F64.infinity()
 
 pub Normalizer is Bytes
 
+pub spec fn Normalizer.follows(self, settings: Settings) -> Bool {
+  identical(@reference_pressure, settings.reference_pressure)
+    and identical(@osmotic_pressure, settings.osmotic_pressure)
+    and temperature.factor(settings.reference_celsius) == @reference_factor
+}
+
+// These two are README.md's formulas, for the claims. They're kept apart from the code that they
+// check.
+pub spec fn Normalizer.net_pressure(self, sample: Sample) -> F64 {
+  (sample.feed_pressure + sample.concentrate_pressure) / 2.0
+    - sample.permeate_pressure
+    - @osmotic_pressure
+}
+
+pub spec fn Normalizer.normalizes(self, sample: Sample, flow: F64) -> Bool {
+  temperature.factor(sample.celsius) is some(factor)
+    and flow
+      == sample.permeate_flow * (factor / @reference_factor)
+        * (@reference_pressure / @net_pressure(sample))
+}
+
 pub fn Normalizer.new(settings: Settings) -> Normalizer fails BadSetting {
+  claim if succeeds { result.follows(settings) }
+
   Settings { reference_pressure, reference_celsius, osmotic_pressure, .. } = settings
   if not (0.0 < reference_pressure < F64.infinity()) { fail :reference_pressure }
   reference_factor = temperature.factor(reference_celsius) else fail :reference_celsius
@@ -29,7 +52,12 @@ pub fn Normalizer.new(settings: Settings) -> Normalizer fails BadSetting {
 }
 
 pub fn Normalizer.flow(self, sample: Sample) -> F64 fails Rejection {
-  claim if succeeds { result.is_finite() }
+  claim if succeeds { result.is_finite() and @normalizes(sample, result) }
+
+  // A skid that passes no water never seems to pass some, and one that does never seems reversed.
+  claim if succeeds {
+    if sample.permeate_flow <= 0.0 { result <= 0.0 } else { result >= 0.0 }
+  }
 
   if not sample.is_finite() { fail :not_finite }
   pressure = @driving_pressure(sample)
@@ -45,4 +73,33 @@ pub fn Normalizer.flow(self, sample: Sample) -> F64 fails Rejection {
 fn Normalizer.driving_pressure(self, sample: Sample) -> F64 {
   feed_side = (sample.feed_pressure + sample.concentrate_pressure) / 2.0
   feed_side - sample.permeate_pressure - @osmotic_pressure
+}
+
+// At the reference temperature and pressure, there's nothing to correct.
+pub proof fn reference_flow_is_unchanged(normalizer: Normalizer, sample: Sample) {
+  require normalizer.net_pressure(sample) == normalizer.reference_pressure
+  require temperature.factor(sample.celsius) == normalizer.reference_factor
+  claim if normalizer.flow(sample) returns flow { flow == sample.permeate_flow }
+}
+
+// Losing flow at the same temperature and pressures never looks like a gain.
+pub proof fn less_flow_never_looks_like_more(normalizer: Normalizer, sample: Sample, less: F64) {
+  require less <= sample.permeate_flow
+  claim if normalizer.flow(sample) returns before
+      and normalizer.flow(Sample { ..sample, permeate_flow: less }) returns after {
+    after <= before
+  }
+
+  factor = temperature.factor(sample.celsius) else return
+  correction = factor / normalizer.reference_factor
+  scale = normalizer.reference_pressure / normalizer.net_pressure(sample)
+  prove 0.1 <= correction <= 7.0
+  scaling_keeps_order(less, sample.permeate_flow, correction)
+  scaling_keeps_order(less * correction, sample.permeate_flow * correction, scale)
+}
+
+proof fn scaling_keeps_order(a: F64, b: F64, scale: F64) {
+  claim if a <= b and scale >= 0.0 and (a * scale).is_finite() and (b * scale).is_finite() {
+    a * scale <= b * scale
+  }
 }

@@ -55,6 +55,7 @@ pub fn Monitor.new(chosen: Settings) -> Monitor fails BadSetting {
       and 0.0 < chosen.trip_fraction <= 1.0
       and chosen.sustained_samples >= 1
       and chosen.hysteresis_samples >= 0)
+  claim if succeeds { result.normalizer.follows(chosen) }
 
   flow_normalizer = Normalizer.new(chosen)
   if chosen.baseline_samples < 1 { fail :baseline_samples }
@@ -85,6 +86,11 @@ pub fn Monitor.observe(edit self, reading: Sample) -> Outcome {
 
   // Only a request sets `needs_cleaning`, and no sample clears it.
   claim @needs_cleaning == (old @needs_cleaning or result is :cleaning_request(_))
+
+  // The flow in an outcome is this sample's, normalized.
+  claim if result is :learning(flow) | :normal(flow) | :low(flow) | :cleaning_request(flow) {
+    @normalizer.normalizes(reading, flow)
+  }
 
   // The outcome says how the flow compares with the baseline.
   spec known = (old self).baseline_flow()

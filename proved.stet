@@ -1,36 +1,53 @@
-// The rules that span many calls. Each function drives a real Monitor, with any settings and any
-// history, keeps its own count of what it sees, and returns false if its rule is broken.
+// The rules that span many calls. Each function drives a real Monitor through any history, keeps
+// its own count of what it sees, and returns false if its rule is broken. It starts from any
+// monitor, so it covers a new one and whatever can be restored from bytes. The counts are i128s, so
+// that no setting can overflow them and escape a rule.
 
-import ./skidflow { Monitor, Outcome, Sample, Settings }
+import bytes
+import ./skidflow { Monitor, Outcome, Sample }
 
-pub type Event = sample(Sample) | cleaning
+pub type Event = sample(Sample) | cleaning | restart
+pub type NotRestored {}
 
-// Returns none for a cleaning.
-fn apply(edit monitor: Monitor, event: Event) -> Outcome? {
+// Only a sample has an outcome.
+fn apply(edit monitor: Monitor, event: Event) -> Outcome? fails NotRestored {
   match event {
-    :sample(sample) => monitor.observe(sample)
-    :cleaning => {
-      monitor.acknowledge_cleaning()
-      none
-    }
+    :sample(sample) => return monitor.observe(sample)
+    :cleaning => monitor.acknowledge_cleaning()
+    :restart => monitor = restored(monitor) else fail NotRestored {}
   }
+
+  none
+}
+
+// A saved monitor always reads back, and is just as it was.
+pub fn restored(monitor: Monitor) -> Monitor? {
+  claim result is some(again) and identical(again, monitor)
+  claim never panics
+
+  bytes.try_decode<Monitor>(bytes.encode(monitor))
+}
+
+// A monitor that was saved partway through a window counts as that far from its last request.
+fn samples_since_request(start: Monitor) -> i128 {
+  start.trip.hysteresis_samples - start.trip.window_left
 }
 
 // A whole window of accepted samples lies between any two requests.
-pub fn requests_are_a_window_apart(settings: Settings, events: [Event]) -> Bool {
-  claim if succeeds { result }
+pub fn requests_are_a_window_apart(start: Monitor, events: [Event]) -> Bool {
+  claim succeeds and result
 
-  var monitor = Monitor.new(settings), since_request: Int? = none
+  window = start.trip.hysteresis_samples
+  var monitor = start, since_request = samples_since_request(start)
   for event in events {
-    invariant if since_request is some(n) {
-      n + monitor.trip.window_left >= settings.hysteresis_samples
-    }
+    invariant monitor.trip.hysteresis_samples == window
+    invariant since_request + monitor.trip.window_left >= window
 
     match apply(edit monitor, event) else continue {
       :rejected(_) => {}
-      :learning(_) | :normal(_) | :low(_) => since_request = since_request.map(n => n + 1)
+      :learning(_) | :normal(_) | :low(_) => since_request += 1
       :cleaning_request(_) => {
-        if since_request is some(n) and n < settings.hysteresis_samples { return false }
+        if since_request < window { return false }
         since_request = 0
       }
     }
@@ -40,41 +57,81 @@ pub fn requests_are_a_window_apart(settings: Settings, events: [Event]) -> Bool 
 }
 
 // A request comes only after the sustained count of low samples in a row, all since the last
-// cleaning. Such a run raises one at once, unless there was one in the last window. So whatever
-// came before it, a decline that lasts for that count and a window leaves `needs_cleaning` set.
-pub fn requests_follow_sustained_declines(settings: Settings, events: [Event]) -> Bool {
-  claim if succeeds { result }
+// cleaning. Such a run raises one at once, unless there was one in the last window.
+pub fn requests_follow_sustained_declines(start: Monitor, events: [Event]) -> Bool {
+  claim succeeds and result
 
-  var monitor = Monitor.new(settings), low_run = 0, since_request: Int? = none
+  (sustained, window) = (start.trip.sustained_samples, start.trip.hysteresis_samples)
+  var monitor = start, low_run = i128(start.trip.low_run)
+  var since_request = samples_since_request(start)
   for event in events {
-    invariant monitor.trip.low_run == min(low_run, settings.sustained_samples)
-    invariant monitor.trip.window_left
-      == if since_request is some(n) { max(settings.hysteresis_samples - n, 0) } else { 0 }
-    invariant monitor.needs_cleaning
-      or low_run < settings.sustained_samples
-      or low_run + monitor.trip.window_left
-        < settings.sustained_samples + settings.hysteresis_samples
+    invariant monitor.trip.sustained_samples == sustained
+    invariant monitor.trip.hysteresis_samples == window
+    invariant monitor.trip_fraction == start.trip_fraction
+    invariant monitor.trip.low_run == min(low_run, sustained)
+    invariant monitor.trip.window_left == max(window - since_request, 0)
 
+    if event is :cleaning { low_run = 0 }
     baseline = monitor.baseline_flow()
-    outcome = apply(edit monitor, event) else {
-      low_run = 0
-      continue
-    }
-
+    outcome = apply(edit monitor, event) else continue
     flow = match outcome {
       :rejected(_) => continue
       :learning(flow) | :normal(flow) | :low(flow) | :cleaning_request(flow) => flow
     }
 
-    is_low = baseline is some(clean) and (flow < settings.trip_fraction * clean or flow <= 0.0)
+    is_low = baseline is some(clean) and (flow < start.trip_fraction * clean or flow <= 0.0)
     low_run = if is_low { low_run + 1 } else { 0 }
-    is_in_window = since_request is some(n) and n < settings.hysteresis_samples
-    is_due = low_run >= settings.sustained_samples and not is_in_window
+    is_due = low_run >= sustained and since_request >= window
     if is_due != (outcome is :cleaning_request(_)) { return false }
-    since_request = if is_due { 0 } else { since_request.map(n => n + 1) }
+    since_request = if is_due { 0 } else { since_request + 1 }
+  }
 
-    is_long_decline = low_run - settings.sustained_samples >= settings.hysteresis_samples
-    if is_long_decline and not monitor.needs_cleaning { return false }
+  true
+}
+
+// Whatever state the monitor started in, a decline that lasts for the sustained count and a window
+// leaves `needs_cleaning` set. A skid that passes no water is in decline, whatever its baseline.
+pub fn lasting_declines_are_never_missed(start: Monitor, events: [Event]) -> Bool {
+  claim succeeds and result
+
+  (sustained, window) = (start.trip.sustained_samples, start.trip.hysteresis_samples)
+  var monitor = start, low_run = i128(0)
+  for event in events {
+    invariant monitor.trip.sustained_samples == sustained
+    invariant monitor.trip.hysteresis_samples == window
+    invariant monitor.trip_fraction == start.trip_fraction
+    invariant monitor.trip.low_run >= min(low_run, sustained)
+    invariant monitor.needs_cleaning
+      or low_run < sustained
+      or low_run + monitor.trip.window_left < sustained + window
+
+    if event is :cleaning { low_run = 0 }
+    baseline = monitor.baseline_flow()
+    flow = match apply(edit monitor, event) else continue {
+      :rejected(_) => continue
+      :learning(flow) | :normal(flow) | :low(flow) | :cleaning_request(flow) => flow
+    }
+
+    is_dry = event is :sample(sample) and sample.permeate_flow <= 0.0
+    is_low = baseline is some(clean) and (flow < start.trip_fraction * clean or is_dry)
+    low_run = if is_low { low_run + 1 } else { 0 }
+    if low_run - sustained >= window and not monitor.needs_cleaning { return false }
+  }
+
+  true
+}
+
+// `needs_cleaning` is true from a request until the next acknowledgement, and at no other time.
+pub fn a_request_stands_until_acknowledged(start: Monitor, events: [Event]) -> Bool {
+  claim succeeds and result
+
+  var monitor = start, is_requested = start.needs_cleaning
+  for event in events {
+    invariant monitor.needs_cleaning == is_requested
+
+    if apply(edit monitor, event) is some(:cleaning_request(_)) { is_requested = true }
+    if event is :cleaning { is_requested = false }
+    if monitor.needs_cleaning != is_requested { return false }
   }
 
   true
@@ -82,55 +139,55 @@ pub fn requests_follow_sustained_declines(settings: Settings, events: [Event]) -
 
 // There's a baseline as soon as enough accepted samples have shown flow since the last cleaning,
 // and not before.
-pub fn baseline_is_learned_on_time(settings: Settings, events: [Event]) -> Bool {
-  claim if succeeds { result }
+pub fn baseline_is_learned_on_time(start: Monitor, events: [Event]) -> Bool {
+  claim succeeds and result
 
-  var monitor = Monitor.new(settings), flowing = 0
+  needed = start.baseline.needed
+  var monitor = start, flowing = i128(start.baseline.learned)
   for event in events {
-    invariant monitor.baseline.needed == settings.baseline_samples
+    invariant monitor.baseline.needed == needed
     invariant monitor.baseline.learned == flowing
 
+    if event is :cleaning { flowing = 0 }
     match apply(edit monitor, event) {
-      none => flowing = 0
-      some(:rejected(_)) => {}
+      none | some(:rejected(_)) => {}
       some(:learning(flow)) => if flow > 0.0 { flowing += 1 }
-      else => if flowing != settings.baseline_samples { return false }
+      else => if flowing != needed { return false }
     }
 
     has_baseline = monitor.baseline_flow() is not none
-    if has_baseline != (flowing == settings.baseline_samples) { return false }
+    if has_baseline != (flowing == needed) { return false }
   }
 
   true
 }
 
 // Whatever came before it, a sample without driving pressure or outside the table is rejected, and
-// one that a real skid could give is accepted.
-pub fn only_bad_samples_are_rejected(
-  settings: Settings,
-  events: [Event],
-  sample: Sample,
-) -> Outcome {
-  spec pressure = (sample.feed_pressure + sample.concentrate_pressure) / 2.0
-    - sample.permeate_pressure
-    - settings.osmotic_pressure
+// one that a real skid could give is accepted, and normalized by the same settings.
+pub fn only_bad_samples_are_rejected(start: Monitor, events: [Event], sample: Sample) -> Outcome {
+  spec pressure = start.normalizer.net_pressure(sample)
   spec is_in_table = 0.0 <= sample.celsius <= 45.0
   spec is_realistic = sample.feed_pressure.abs() <= 1e12
     and sample.concentrate_pressure.abs() <= 1e12
     and sample.permeate_pressure.abs() <= 1e12
     and sample.permeate_flow.abs() <= 1e12
-    and settings.osmotic_pressure <= 1e12
-    and settings.reference_pressure <= 1e12
+    and start.normalizer.osmotic_pressure <= 1e12
+    and start.normalizer.reference_pressure <= 1e12
 
+  claim succeeds
   claim if succeeds and not (pressure > 0.0 and is_in_table) { result is :rejected(_) }
   claim if succeeds and pressure >= 1e-12 and is_in_table and is_realistic {
     result is not :rejected(_)
   }
 
-  var monitor = Monitor.new(settings)
+  claim if succeeds
+      and result is :learning(flow) | :normal(flow) | :low(flow) | :cleaning_request(flow) {
+    start.normalizer.normalizes(sample, flow)
+  }
+
+  var monitor = start
   for event in events {
-    invariant identical(monitor.normalizer.reference_pressure, settings.reference_pressure)
-    invariant identical(monitor.normalizer.osmotic_pressure, settings.osmotic_pressure)
+    invariant identical(monitor.normalizer, start.normalizer)
 
     _ = apply(edit monitor, event)
   }

@@ -30,7 +30,7 @@ pub type Outcome =
 
 // Watches one skid. It holds only numbers, so it needs no heap.
 pub type Monitor {
-  // The invariants in proved.stet read these.
+  // The rules in proved.stet read these.
   internal readonly normalizer: Normalizer,
   internal readonly baseline: Baseline,
   internal readonly trip_fraction: F64,
@@ -55,7 +55,22 @@ pub fn Monitor.new(chosen: Settings) -> Monitor fails BadSetting {
       and 0.0 < chosen.trip_fraction <= 1.0
       and chosen.sustained_samples >= 1
       and chosen.hysteresis_samples >= 0)
-  claim if succeeds { result.normalizer.follows(chosen) }
+
+  // The rules in proved.stet start from any monitor, and this ties them to the chosen settings.
+  claim if succeeds {
+    result.normalizer.follows(chosen)
+      and result.baseline.needed == chosen.baseline_samples
+      and result.trip_fraction == chosen.trip_fraction
+      and result.trip.sustained_samples == chosen.sustained_samples
+      and result.trip.hysteresis_samples == chosen.hysteresis_samples
+  }
+
+  claim if succeeds {
+    result.baseline.learned == 0
+      and result.trip.low_run == 0
+      and result.trip.window_left == 0
+      and not result.needs_cleaning
+  }
 
   flow_normalizer = Normalizer.new(chosen)
   if chosen.baseline_samples < 1 { fail :baseline_samples }

@@ -114,6 +114,20 @@ test "a saved monitor whose baseline isn't finite and above zero is refused" {
   expect damaged != saved and bytes.try_decode<Monitor>(damaged) is none
 }
 
+test "whichever saved bit flips, the monitor is refused or still notices a skid with no flow" {
+  saved = bytes.encode(monitor_with_baseline())
+  for bit in 0..saved.size * 8 {
+    var damaged = copy saved
+    damaged[bit / 8] ^= 1 << (bit % 8)
+    var monitor = bytes.try_decode<Monitor>(damaged) else continue
+
+    // These allow for a flip that raises one of the counts, which can reach 22.
+    for _ in 0..24 { _ = monitor.observe_flow(40.0) }
+    for _ in 0..48 { _ = monitor.observe_flow(0.0) }
+    expect monitor.needs_cleaning
+  }
+}
+
 // It had the usual settings, and had seen flows of 38, 42, 20, 20, 20 and 20.
 const saved_by_first_release = "851d05431e7e43ba75819ce2000000000000e83f01848f2bf03590381488030305"
   + "0683f63b8ab7d1c802e2000000000000444002830f752d8525a6e2000000000000f03fe200000000000000"

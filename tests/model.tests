@@ -1,6 +1,7 @@
 // Compares the package with a plain version, which keeps the whole history and rereads it for each
 // sample. It's written from SPEC.md and NOTES.md, and calls none of the package's code.
 
+import bytes
 import random
 import skidflow { Monitor, Outcome, Sample, Settings }
 import ../fixtures { at_reference, usual }
@@ -96,6 +97,11 @@ test "the monitor agrees with a plain version over a long history" (seed: u32) {
 
   var monitor = Monitor.new(settings), model = Model { settings }
   for _ in 0..300 {
+    // The plain version knows nothing of restarts.
+    if rng.below(10) == 0 {
+      monitor = bytes.try_decode<Monitor>(bytes.encode(monitor)) else panic("it doesn't read back")
+    }
+
     if rng.below(30) == 0 {
       monitor.acknowledge_cleaning()
       model.flows_since_cleaning.clear()
@@ -106,6 +112,12 @@ test "the monitor agrees with a plain version over a long history" (seed: u32) {
 
     expect monitor.needs_cleaning
       == model.requests.last_items(model.flows_since_cleaning.size).has(true)
+
+    expect match (monitor.baseline_flow(), model.baseline_and_rest()) {
+      (some(found), some((mean, _))) => found.is_near(mean, 1e-9)
+      (none, none) => true
+      else => false
+    }
   }
 }
 

@@ -2,7 +2,7 @@
 
 import bytes { Bytes }
 
-pub type Baseline { pub readonly needed: Int, pub readonly learned: Int, mean: F64 }
+pub type Baseline { pub readonly needed: Int, pub readonly learned: Int, pub readonly mean: F64 }
   where needed >= 1, 0 <= learned <= needed
   // Nothing is low beside a baseline of zero or NaN, so fouling would go unseen. A saved baseline
   // that breaks this is refused when it's read.
@@ -24,6 +24,13 @@ pub fn Baseline.flow(self) -> F64? {
 pub fn Baseline.learn(edit self, flow: F64) {
   require @learned < @needed
   proved require flow.is_finite()
+  claim if flow <= 0.0 {
+    identical(self, old self)
+  } else if old @learned == 0 {
+    @mean == flow
+  } else {
+    old @mean <= @mean <= flow or flow <= @mean <= old @mean
+  }
 
   // A skid may be pressurized before its permeate valve opens. A baseline that took in those
   // samples would be too low, and would hide fouling until the next cleaning.

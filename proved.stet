@@ -162,6 +162,33 @@ pub fn baseline_is_learned_on_time(start: Monitor, events: [Event]) -> Bool {
   true
 }
 
+// A baseline is never below or above all the flows that it was learned from, so nothing from before
+// the last cleaning can drag it down. A restored monitor's mean stands for the flows it had seen.
+pub fn baseline_lies_among_its_flows(start: Monitor, events: [Event]) -> Bool {
+  claim succeeds and result
+
+  var monitor = start, range: (F64, F64)? = none
+  if start.baseline.learned > 0 { range = (start.baseline.mean, start.baseline.mean) }
+  for event in events {
+    invariant if range is some((least, greatest)) {
+      monitor.baseline.learned > 0 and least <= monitor.baseline.mean <= greatest
+    } else {
+      monitor.baseline.learned == 0
+    }
+
+    if event is :cleaning { range = none }
+    if apply(edit monitor, event) is some(:learning(flow)) and flow > 0.0 {
+      (least, greatest) = range else (flow, flow)
+      range = (min(least, flow), max(greatest, flow))
+    }
+
+    baseline = monitor.baseline_flow() else continue
+    if not (range is some((least, greatest)) and least <= baseline <= greatest) { return false }
+  }
+
+  true
+}
+
 // Whatever came before it, a sample without driving pressure or outside the table is rejected, and
 // one that a real skid could give is accepted, and normalized by the same settings.
 pub fn only_bad_samples_are_rejected(start: Monitor, events: [Event], sample: Sample) -> Outcome {

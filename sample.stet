@@ -31,22 +31,43 @@ const zero = Sample {
 // interval.
 pub type Interval { sum: Sample, count: Int } where count >= 0
 
-pub fn Interval.new() -> Interval { Interval { sum: zero, count: 0 } }
+pub fn Interval.new() -> Interval {
+  claim never panics
+  claim result.count == 0
+  claim result.sum == Sample {
+    feed_pressure: 0.0,
+    concentrate_pressure: 0.0,
+    permeate_pressure: 0.0,
+    permeate_flow: 0.0,
+    celsius: 0.0,
+  }
+
+  Interval { sum: zero, count: 0 }
+}
 
 // A reading that's NaN or infinite carries through to the mean, so that it doesn't go unnoticed.
 pub fn Interval.add(edit self, reading: Sample) {
   claim never allocates
   claim never frees
+  claim never panics
+  claim terminates
+  claim identical(@sum, old @sum + reading) and @count == min(old @count + 1, Int.max_value())
 
   @sum += reading
-  @count += 1
+
+  // The count stops rather than overflow. By then, one more is far too little to change it as an
+  // F64.
+  if @count < Int.max_value() { @count += 1 }
 }
 
 // Returns the mean of each field, or none if there were no readings, and starts the next interval.
 pub fn Interval.finish(edit self) -> Sample? {
   claim never allocates
   claim never frees
+  claim never panics
+  claim terminates
   claim (result is none) == (old @count == 0)
+  claim if result is some(mean) { identical(mean, old @sum / F64(old @count)) }
   claim identical(self, Interval.new())
 
   ended = replace(edit self, Interval.new())

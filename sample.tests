@@ -41,6 +41,15 @@ test "a broken reading spoils its own interval, and not the next" {
   expect interval.finish() == second
 }
 
+test "the largest count doesn't overflow, or hide a broken reading" {
+  var interval = Interval { sum: first * F64(Int.max_value()), count: Int.max_value() }
+  var broken = copy interval
+  interval.add(first)
+  expect interval.finish() == first
+  broken.add(Sample { ..first, celsius: F64.nan() })
+  expect broken.finish() is some(mean) and mean.celsius.is_nan()
+}
+
 test "the mean matches one that's added up in integers" (flows: List<i16>) {
   var interval = Interval.new(), total = 0
   for flow in flows {

@@ -1,0 +1,59 @@
+#!/bin/sh
+# Adds the package to a new program, as a user would. The package's own no-heap claims are only
+# checked for its own build, so this checks them in the program's too, and runs README.md's example.
+set -eu
+
+package=$PWD
+work=$(mktemp -d)
+trap 'rm -rf "$work"' EXIT
+cd "$work"
+
+stet new . tool empty
+stet add "$package" plant/skidflow > added.txt 2>&1
+cat added.txt
+grep -q 'added to deps' added.txt
+if grep -q -i -E 'unproved|panic' added.txt; then exit 1; fi
+
+sed -n '/^```stet$/,/^```$/p' "$package/README.md" | grep -v '^```' > src/main.stet
+stet build src/main.stet --dev -o example
+test "$(./example)" = 'clean the membranes: flow is down to 34'
+
+cat > src/main.stet <<'END'
+import plant/skidflow { Interval, Monitor, Sample, Settings }
+
+fn handle(edit monitor: Monitor, edit interval: Interval, reading: Sample, is_cleaned: Bool) {
+  claim never allocates
+  claim never frees
+  claim never panics
+
+  if is_cleaned { monitor.acknowledge_cleaning() }
+  interval.add(reading)
+  if interval.finish() is some(sample) { _ = monitor.observe(sample) }
+}
+
+fn main() {
+  var interval = Interval.new()
+  var monitor = Monitor.new(Settings {
+    reference_pressure: 10.0,
+    baseline_samples: 1,
+    trip_fraction: 0.9,
+    sustained_samples: 2,
+    hysteresis_samples: 48,
+  })
+
+  for arg in Env.args() {
+    reading = Sample {
+      feed_pressure: 12.0,
+      concentrate_pressure: 10.0,
+      permeate_pressure: 1.0,
+      permeate_flow: arg.to_float() else 0.0,
+      celsius: 25.0,
+    }
+
+    handle(edit monitor, edit interval, reading, arg.size == 0)
+  }
+
+  Console.print("{monitor.needs_cleaning}")
+}
+END
+stet prove

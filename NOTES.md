@@ -6,11 +6,12 @@
 - **How is a baseline taken?** It's the mean normalized flow of a configured number of samples, the first after start-up or a cleaning acknowledgement.
 - **Does a rejected sample break a run of low ones, or use up the hysteresis window?** It does neither, so a flaky sensor can't hide a decline or hasten a request.
 - **Is a request repeated if nobody cleans?** Yes, after each hysteresis window, for as long as the decline lasts.
+- **Should a saved monitor have a checksum?** It has none, and that's left to the controller's storage. Without one, a flipped bit can turn a baseline of 40 into a tiny one that's still in range, which hides fouling until the flow stops altogether. Adding one would change the saved format.
 
 ## Rules that must always hold
-1. Two cleaning requests are never raised within one hysteresis window of samples, even with a cleaning between them.
+1. Two cleaning requests are never raised within one hysteresis window of samples, even with a cleaning or a restart from the latest save between them.
 2. A sample whose net driving pressure is zero or less, or whose temperature is outside the table, is rejected and never counts toward a trip.
-3. I'm only asked to clean after normalized flow has stayed below the configured fraction of baseline for the sustained count.
+3. I'm only asked to clean after normalized flow has stayed below the configured fraction of baseline for the sustained count, and the request stands until I acknowledge a cleaning.
 4. A decline that lasts is never missed.
 5. A baseline is finite and above zero. Once learned, it stays put until I acknowledge a cleaning, which starts a fresh one.
 6. The temperature lookup always falls within the table, and no sample can crash the controller.
@@ -23,4 +24,4 @@
 - No request is raised while a baseline is being learned, though those samples use up the hysteresis window.
 - A cleaning may be acknowledged without a request. It ends any run of low samples.
 - An `Interval` averages every reading that it's given, and only the mean is accepted or rejected. So leave out readings that are known to be bad, such as those of a flush.
-- A saved monitor includes its settings, so new settings need a new monitor and a new baseline. The saved bytes have no checksum. They're refused if they hold a value that's out of range, such as a baseline that's zero, negative, infinite or NaN.
+- A saved monitor includes its settings, so new settings need a new monitor and a new baseline.

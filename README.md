@@ -48,6 +48,8 @@ This prints `clean the membranes: flow is down to 34`. For a simulated skid over
 | `Interval.new()`, `add(reading)`, `finish()` | Averages an interval's readings into one `Sample`, field by field. |
 | `bytes.encode(monitor)`, `bytes.try_decode<Monitor>(saved)` | Saves and restores a monitor. Do this across a restart, or a new monitor will take fouled membranes for clean ones. Saving uses the heap. |
 
+Save after each sample and each acknowledgement. An older save has forgotten what came after it, and so could repeat a request within the window. The bytes have no checksum, so keep them in storage that has one. If `try_decode` returns none, tell an operator, since a new monitor is only right for clean membranes.
+
 Use one unit for all pressures, and any unit for flow. The temperature table runs from 0.0 to 45.0 °C.
 
     net driving pressure = (feed + concentrate) / 2 − permeate − osmotic_pressure
@@ -55,13 +57,28 @@ Use one unit for all pressures, and any unit for flow. The temperature table run
                                 × reference_pressure / net driving pressure
 
 ## What's proved
-For any settings, and any history of samples and cleanings on one monitor:
+These hold for any settings, for a new monitor or a restored one, and over any history of samples, cleanings and restarts. A sample is low if its normalized flow is below the fraction of baseline, or is zero or less.
 - At least `hysteresis_samples` accepted samples lie between two requests.
-- A request is raised exactly when the last `sustained_samples` accepted samples since a cleaning were all below the fraction of baseline, and there was no request in the last window. So a decline that lasts for that count and a window always leaves `needs_cleaning` set.
+- A request is raised exactly when the last `sustained_samples` accepted samples since a cleaning were all low, and there was no request in the last window. So a decline that lasts for that count and a window always leaves `needs_cleaning` set. Once there's a baseline, that includes a skid that has driving pressure and passes no water.
+- `needs_cleaning` is true from a request until the next acknowledgement, and at no other time.
 - A sample is rejected if its net driving pressure is zero or less or its temperature is outside the table, and a rejected sample changes nothing. Any other is accepted if its pressures and flow, and the pressures in the settings, are within ±10¹², and its net driving pressure is at least 10⁻¹².
-- There's a baseline as soon as `baseline_samples` accepted samples have had a normalized flow above zero. No sample changes it after that, and an acknowledgement discards it.
-- The lookup's index is within the table, and is the nearest tenth of a degree.
-- `observe` always ends, and never panics, allocates or frees. An acknowledgement and an `Interval`'s `add` and `finish` never allocate or free.
+- The flow in an outcome is finite, and is the formula above, worked out in F64s for that sample. It equals the raw flow at the reference conditions, and less raw flow at the same conditions never makes it greater. The outcome is `:learning` while there's no baseline, and after that `:normal` exactly when the sample isn't low.
+- There's a baseline as soon as `baseline_samples` accepted samples have had a normalized flow above zero. It's finite, above zero, and between the least and the greatest of those flows. No sample changes it after that, and an acknowledgement discards it.
+- The lookup's index is within the table, and the factor is that of the nearest tenth of a degree. Within 10⁻⁷ °C of halfway, the proof allows either neighbor. Warmer rows have smaller factors.
+- A saved monitor always reads back exactly as it was.
+- An `Interval`'s mean is the sum of its readings over their count, field by field. The count stops at 2⁶³ − 1.
+- No call of a `Monitor` or an `Interval` panics. `observe`, `add` and `finish` always end, and neither they nor an acknowledgement ever allocate or free.
+
+## Where the proofs stop
+- A restart in a history restores the very latest state. For a monitor that's restored from other bytes, the rules run from what those bytes say about its settings, baseline, low run and window.
+- The no-heap claims are checked for a native build of this package, and of the program in test/importer.sh. To check your own build, put `claim never allocates` and `claim never frees` on your function that calls it. They aren't checked for JavaScript.
+
+## What's checked at run time
+Restoring refuses bytes that are cut short or hold a value that's out of range, such as a baseline that isn't finite and above zero. Damage that leaves each value in range isn't noticed, and a baseline that it has made too small hides fouling.
 
 ## What's only tested
-The numbers themselves: the table's factors, the normalized flow, and the means of a baseline and an interval. They're tested with worked examples, and all but the interval also against a plain version over random histories. Saving and restoring a monitor is only tested too.
+- That the table follows the membrane makers' curve. Each row is compared with a second formula, and four with published factors that were written from memory.
+- That a baseline is the mean of its flows, which is compared with a plain version over random histories.
+- That a temperature halfway between two tenths rounds up.
+- Which reason is given for a rejected sample or a refused setting.
+- That a monitor saved by the first release is still restored.

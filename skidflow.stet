@@ -47,6 +47,7 @@ pub Monitor is Bytes
 // The membranes are taken to be clean, so the first samples become the baseline.
 pub fn Monitor.new(chosen: Settings) -> Monitor fails BadSetting {
   claim never allocates
+  claim never panics
   claim succeeds
     == (0.0 < chosen.reference_pressure < F64.infinity()
       and 0.0 <= chosen.reference_celsius <= 45.0
@@ -104,7 +105,7 @@ pub fn Monitor.observe(edit self, reading: Sample) -> Outcome {
 
   // The flow in an outcome is this sample's, normalized.
   claim if result is :learning(flow) | :normal(flow) | :low(flow) | :cleaning_request(flow) {
-    @normalizer.normalizes(reading, flow)
+    flow.is_finite() and @normalizer.normalizes(reading, flow)
   }
 
   // The outcome says how the flow compares with the baseline.
@@ -152,6 +153,7 @@ pub fn Monitor.acknowledge_cleaning(edit self) {
 
 // The normalized flow after the last cleaning, or none while that's being learned.
 pub fn Monitor.baseline_flow(self) -> F64? {
+  claim never panics
   claim if result is some(flow) { 0.0 < flow < F64.infinity() }
 
   @baseline.flow()

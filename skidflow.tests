@@ -66,6 +66,43 @@ test "rejected samples neither add to a low run nor break it" {
   expect monitor.observe_flow(20.0) == :cleaning_request(20.0)
 }
 
+// Its net driving pressure is zero, but F64s make it 5.6e-17.
+const at_rest = Sample {
+  feed_pressure: 0.4,
+  concentrate_pressure: 0.2,
+  permeate_pressure: 0.3,
+  permeate_flow: 0.0,
+  celsius: 25.0,
+}
+
+test "a stopped skid whose pressures cancel raises no request" {
+  var monitor = monitor_with_baseline()
+  for _ in 0..3 { _ = monitor.observe(at_rest) }
+  expect not monitor.needs_cleaning
+}
+
+test "a trickle from a stopped skid stays out of the baseline" {
+  var monitor = Monitor.new(usual)
+  _ = monitor.observe(Sample { ..at_rest, permeate_flow: 0.01 })
+  for _ in 0..2 { _ = monitor.observe_flow(40.0) }
+  expect monitor.baseline_flow() == 40.0
+}
+
+test "averaging doesn't give a stopped skid any driving pressure" {
+  steady = Sample {
+    ..at_rest,
+    feed_pressure: 0.3,
+    concentrate_pressure: 0.1,
+    permeate_pressure: 0.2,
+  }
+
+  noisy = [0.1, 0.2, -0.3].map(feed_pressure => Sample { ..at_rest * 0.0, feed_pressure })
+  var monitor = monitor_with_baseline(), interval = Interval.new()
+  for reading in each(List.filled(60, steady), noisy) { interval.add(reading) }
+  mean = interval.finish() else panic("it has readings")
+  expect monitor.observe(mean) == :rejected(:no_driving_pressure)
+}
+
 test "a cleaning starts a fresh baseline, but doesn't end the window" {
   var monitor = monitor_with_baseline()
   for _ in 0..3 { _ = monitor.observe_flow(20.0) }

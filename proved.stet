@@ -221,3 +221,36 @@ pub fn only_bad_samples_are_rejected(start: Monitor, events: [Event], sample: Sa
 
   monitor.observe(sample)
 }
+
+// What the gauges show, in millionths of their unit, so that the sums are exact. The range is 100
+// bar in pascals.
+pub type Millionths = Int where -10_000_000_000_000 <= it <= 10_000_000_000_000
+
+pub data Gauges {
+  feed: Millionths,
+  concentrate: Millionths,
+  permeate: Millionths,
+  osmotic: Millionths,
+}
+
+// The F64 that's nearest to what a gauge shows is well within this.
+spec fn stands_for(pressure: F64, shown: Millionths) -> Bool {
+  (pressure - F64(shown) / 1e6).abs() <= 1e-8
+}
+
+// If the gauges show no driving pressure, rounding never makes it seem that there's some.
+pub fn rounding_makes_no_pressure(start: Monitor, gauges: Gauges, sample: Sample) -> Outcome {
+  spec is_stopped = gauges.feed + gauges.concentrate <= 2 * (gauges.permeate + gauges.osmotic)
+  spec is_as_shown = stands_for(sample.feed_pressure, gauges.feed)
+    and stands_for(sample.concentrate_pressure, gauges.concentrate)
+    and stands_for(sample.permeate_pressure, gauges.permeate)
+    and stands_for(start.normalizer.osmotic_pressure, gauges.osmotic)
+
+  claim if is_stopped and is_as_shown and start.normalizer.reference_pressure >= 0.1 {
+    result is :rejected(_)
+  }
+
+  prove if is_stopped and is_as_shown { start.normalizer.net_pressure(sample) <= 9e-8 }
+  var monitor = start
+  monitor.observe(sample)
+}

@@ -19,6 +19,7 @@
 
 ## Other rules
 - A sample with a NaN or infinite reading is rejected too, as is one whose arithmetic overflows.
+- A net driving pressure counts as zero if it's no more than a millionth of the sample's largest pressure, or of the reference pressure (taken as 100,000 at most). Rounding can leave that much where pressures cancel.
 - A temperature is tested against the table's ends before it's rounded, so 45.01 °C is rejected. One that's halfway between two tenths rounds up.
 - A flow exactly at the trip fraction isn't low. A flow of zero or less, with driving pressure behind it, is low, but is left out of a baseline that's being learned.
 - No request is raised while a baseline is being learned, though those samples use up the hysteresis window.

@@ -61,7 +61,8 @@ These hold for any settings, for a new monitor or a restored one, and over any h
 - At least `hysteresis_samples` accepted samples lie between two requests.
 - A request is raised exactly when the last `sustained_samples` accepted samples since a cleaning were all low, and there was no request in the last window. So a decline that lasts for that count and a window always leaves `needs_cleaning` set. Once there's a baseline, that includes a skid that has driving pressure and passes no water.
 - `needs_cleaning` is true from a request until the next acknowledgement, and at no other time.
-- A sample is rejected if its net driving pressure is zero or less or its temperature is outside the table, and a rejected sample changes nothing. Any other is accepted if its pressures and flow, and the pressures in the settings, are within ±10¹², and its net driving pressure is at least 10⁻¹².
+- A sample is rejected if its net driving pressure is zero or less or its temperature is outside the table, and a rejected sample changes nothing. Any other is accepted, unless its net driving pressure is too small to tell from rounding (a millionth or less of one of its pressures or the reference pressure, or under 10⁻¹²), or its flow or any pressure, including those in the settings, is beyond ±10¹².
+- Pressures that cancel on the gauges, such as 0.4, 0.2 and 0.3, are rejected however they round. That's for pressures up to 10⁷ that are within 10⁻⁸ of what the gauges show, and a reference pressure of at least 0.1.
 - The flow in an outcome is finite, and is the formula above, worked out in F64s for that sample. It equals the raw flow at the reference conditions, and less raw flow at the same conditions never makes it greater. The outcome is `:learning` while there's no baseline, and after that `:normal` exactly when the sample isn't low.
 - There's a baseline as soon as `baseline_samples` accepted samples have had a normalized flow above zero. It's finite, above zero, and between the least and the greatest of those flows. No sample changes it after that, and an acknowledgement discards it.
 - The lookup's index is within the table, and the factor is that of the nearest tenth of a degree. Within 10⁻⁷ °C of halfway, the proof allows either neighbor. Warmer rows have smaller factors.
@@ -79,6 +80,7 @@ Restoring refuses bytes that are cut short or hold a value that's out of range, 
 ## What's only tested
 - That the table follows the membrane makers' curve. Each row is compared with a second formula, and four with published factors that were written from memory.
 - That a baseline is the mean of its flows, which is compared with a plain version over random histories.
+- That pressures which cancel are still rejected after they've been F32s, or been averaged by an `Interval`.
 - That a temperature halfway between two tenths rounds up.
 - Which reason is given for a rejected sample or a refused setting.
 - That a monitor saved by the first release is still restored.

@@ -7,8 +7,8 @@ import ./temperature
 
 // If several apply, the first is given.
 pub type Rejection =
-  | not_finite  // A reading is NaN or infinite.
-  | no_driving_pressure
+  | not_finite           // A reading is NaN or infinite.
+  | no_driving_pressure  // It's zero or less, or too small to tell from rounding.
   | temperature_outside_table
   | overflow  // The net driving pressure or the normalized flow is too large for an F64.
 
@@ -61,7 +61,7 @@ pub fn Normalizer.flow(self, sample: Sample) -> F64 fails Rejection {
 
   if not sample.is_finite() { fail :not_finite }
   pressure = @driving_pressure(sample)
-  if pressure <= 0.0 { fail :no_driving_pressure }
+  if pressure <= @rounding_margin(sample) { fail :no_driving_pressure }
   factor = temperature.factor(sample.celsius) else fail :temperature_outside_table
 
   // Both ratios are exactly 1 at the reference conditions, so there the flow comes back unchanged.
@@ -75,11 +75,29 @@ fn Normalizer.driving_pressure(self, sample: Sample) -> F64 {
   feed_side - sample.permeate_pressure - @osmotic_pressure
 }
 
+// Pressures that cancel, such as (0.4 + 0.2) / 2 - 0.3, can leave a trace of rounding, and dividing
+// by that would give an enormous flow. A millionth is more than an F32 or an Interval leaves, and
+// less than a gauge can show.
+fn Normalizer.rounding_margin(self, sample: Sample) -> F64 {
+  feed_side = max(sample.feed_pressure.abs(), sample.concentrate_pressure.abs())
+  largest = max(feed_side, sample.permeate_pressure.abs())
+
+  // Readings on both sides of zero can average to nothing but rounding, so the reference pressure
+  // gives them a scale. A bar in pascals is enough, and keeps a wrong reference pressure from
+  // making a running skid look stopped.
+  1e-6 * max(largest, min(@reference_pressure, 1e5))
+}
+
 // At the reference temperature and pressure, there's nothing to correct.
 pub proof fn reference_flow_is_unchanged(normalizer: Normalizer, sample: Sample) {
   require normalizer.net_pressure(sample) == normalizer.reference_pressure
   require temperature.factor(sample.celsius) == normalizer.reference_factor
   claim if normalizer.flow(sample) returns flow { flow == sample.permeate_flow }
+
+  // Without these, the proof needs a long search.
+  factor = temperature.factor(sample.celsius) else return
+  prove factor / normalizer.reference_factor == 1.0
+  prove normalizer.reference_pressure / normalizer.net_pressure(sample) == 1.0
 }
 
 // Losing flow at the same temperature and pressures never looks like a gain.

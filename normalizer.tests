@@ -33,6 +33,24 @@ test "a net driving pressure of zero or less is rejected" {
   expect normalized(sample) fails :no_driving_pressure
 }
 
+test "a net driving pressure within a millionth of the reference pressure counts as zero" {
+  drained = Sample { ..at_reference * 0.0, permeate_flow: each(0.0, 40.0) }
+  faint = Sample { ..drained, feed_pressure: each(1e-320, 1.9e-5) }
+  expect normalized(faint) fails :no_driving_pressure
+  expect normalized(Sample { ..drained, feed_pressure: 2.1e-5 }) succeeds
+}
+
+test "so does one within a millionth of the sample's largest pressure" {
+  closed = Sample { ..at_reference, feed_pressure: 1000.0, concentrate_pressure: 1000.0 }
+  expect normalized(Sample { ..closed, permeate_pressure: 999.999_1 }) fails :no_driving_pressure
+  expect normalized(Sample { ..closed, permeate_pressure: 999.998_9 }) succeeds
+}
+
+test "no reference pressure makes a running skid look stopped" {
+  normalizer = Normalizer.new(Settings { ..usual, reference_pressure: each(1e7, 1e100) })
+  expect normalizer.flow(Sample { ..at_reference, permeate_pressure: each(1.0, 10.89) }) succeeds
+}
+
 test "the table's ends are accepted, and what's past them is rejected" {
   expect normalized(Sample { ..at_reference, celsius: each(0.0, 45.0) }) succeeds
   outside = Sample { ..at_reference, celsius: each(-0.01, 45.01) }
@@ -57,7 +75,7 @@ test "an overflow isn't taken for a very high or a very low flow" {
   sample = each(
     Sample { ..at_reference, permeate_flow: huge, celsius: 0.0 },
     Sample { ..at_reference, feed_pressure: huge, concentrate_pressure: huge },
-    Sample { ..at_reference * 0.0, feed_pressure: 1e-320 },
+    Sample { ..at_reference * 0.0, feed_pressure: 0.001, permeate_flow: huge / 100.0 },
   )
 
   expect normalized(sample) fails :overflow

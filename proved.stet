@@ -201,9 +201,16 @@ pub fn only_bad_samples_are_rejected(start: Monitor, events: [Event], sample: Sa
     and start.normalizer.osmotic_pressure <= 1e12
     and start.normalizer.reference_pressure <= 1e12
 
+  // Any nearer to zero, and it can't be told from rounding.
+  spec is_clear_of_zero = pressure >= 1e-12
+    and pressure > 1e-6 * sample.feed_pressure.abs()
+    and pressure > 1e-6 * sample.concentrate_pressure.abs()
+    and pressure > 1e-6 * sample.permeate_pressure.abs()
+    and pressure > 1e-6 * min(start.normalizer.reference_pressure, 1e5)
+
   claim succeeds
   claim if succeeds and not (pressure > 0.0 and is_in_table) { result is :rejected(_) }
-  claim if succeeds and pressure >= 1e-12 and is_in_table and is_realistic {
+  claim if succeeds and is_clear_of_zero and is_in_table and is_realistic {
     result is not :rejected(_)
   }
 

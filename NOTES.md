@@ -1,18 +1,21 @@
 # Notes
 
 ## Open questions about the spec
+- **Should there be a least driving pressure, and a least flow for a baseline?** The spec only rejects a pressure of zero or less, so there's neither. A stopped skid whose feed gauge reads 0.02 bar is accepted, counts as low and raises requests. While a baseline is learned, one such sample with a trickle of 0.2 makes a baseline of 40 into 46.7, and 6 of 24 samples that read 0.05 through a shut valve make it 30, which hides a 30% decline. Two more settings would stop most of that, but would change the saved format.
+- **Should an `Interval` leave out readings that would be rejected alone?** It averages them all, as the spec suggests, and only the mean is accepted or rejected. With an osmotic pressure of 2 and a driving pressure of 10, a skid that ran for half the interval shows a flow of 50 for 40, and one that ran for 11 minutes of 60 shows 367. That's likeliest just after a cleaning, where it spoils the baseline. One reading of 850 °C among 60 makes 40 into 27.
+- **Should a skid that passes no water after a cleaning raise a request?** It doesn't. With no flow there's no baseline, so it stays `:learning` for good.
 - **Which temperature table?** None is given. This one runs from 0.0 to 45.0 °C and follows the usual curve for polyamide membranes, `exp(k × (1/(273 + T) − 1/298))`, where k is 3020 up to 25 °C and 2640 above. Check it against the membrane's data sheet.
 - **What is net driving pressure?** A sample has no salinity, so it's the mean of the feed and concentrate pressures, less the permeate pressure, less a fixed osmotic pressure from the settings (0 unless it's set).
 - **How is a baseline taken?** It's the mean normalized flow of a configured number of samples, the first after start-up or a cleaning acknowledgement.
 - **Does a rejected sample break a run of low ones, or use up the hysteresis window?** It does neither, so a flaky sensor can't hide a decline or hasten a request.
 - **Is a request repeated if nobody cleans?** Yes, after each hysteresis window, for as long as the decline lasts.
-- **Should a saved monitor have a checksum?** It has none, and that's left to the controller's storage. Without one, a flipped bit can turn a baseline of 40 into a tiny one that's still in range, which hides fouling until the flow stops altogether. Adding one would change the saved format.
+- **Should a saved monitor have a checksum?** It has none, and that's left to the controller's storage. Without one, a flipped bit can turn a baseline of 40 into a tiny one that's still in range, which hides fouling until the flow stops altogether. Of one save's 712 bits, about 20 hide a 30% decline if they flip, and about as many cause a false request. Adding one would change the saved format.
 
 ## Rules that must always hold
 1. Two cleaning requests are never raised within one hysteresis window of samples, even with a cleaning or a restart from the latest save between them.
 2. A sample whose net driving pressure is zero or less, or whose temperature is outside the table, is rejected and never counts toward a trip.
 3. I'm only asked to clean after normalized flow has stayed below the configured fraction of baseline for the sustained count, and the request stands until I acknowledge a cleaning.
-4. A decline that lasts is never missed.
+4. Once there's a baseline, a decline that lasts is never missed.
 5. A baseline is finite and above zero. Once learned, it stays put until I acknowledge a cleaning, which starts a fresh one.
 6. The temperature lookup always falls within the table, and no sample can crash the controller.
 7. Handling a sample never allocates or frees memory.
@@ -21,8 +24,8 @@
 - A sample with a NaN or infinite reading is rejected too, as is one whose arithmetic overflows.
 - A net driving pressure counts as zero if it's no more than a millionth of the sample's largest pressure, or of the reference pressure (taken as 100,000 at most). Rounding can leave that much where pressures cancel.
 - A temperature is tested against the table's ends before it's rounded, so 45.01 °C is rejected. One that's halfway between two tenths rounds up.
-- A flow exactly at the trip fraction isn't low. A flow of zero or less, with driving pressure behind it, is low, but is left out of a baseline that's being learned.
+- A flow is compared with the fraction times the baseline in F64s, and isn't low if they're equal. A tie in decimals can round either way, so 11.7 is below 0.9 of 13.
+- A flow of zero or less, with driving pressure behind it, is low, but is left out of a baseline that's being learned.
 - No request is raised while a baseline is being learned, though those samples use up the hysteresis window.
 - A cleaning may be acknowledged without a request. It ends any run of low samples.
-- An `Interval` averages every reading that it's given, and only the mean is accepted or rejected. So leave out readings that are known to be bad, such as those of a flush.
 - A saved monitor includes its settings, so new settings need a new monitor and a new baseline.

@@ -1,6 +1,6 @@
 # skidflow
 
-Tells the controller of a reverse-osmosis skid when its membranes need cleaning. It normalizes each sample's permeate flow for temperature and net driving pressure, and raises a cleaning request when that stays below a fraction of its baseline. A sample takes about 8 ns and no heap.
+Tells the controller of a reverse-osmosis skid when its membranes need cleaning. It normalizes each sample's permeate flow for temperature and net driving pressure, and raises a cleaning request when that stays below a fraction of its baseline. A sample takes under 30 ns and no heap.
 
 Add it to your program with `stet add DIR plant/skidflow`, where DIR is this folder.
 
@@ -48,7 +48,9 @@ This prints `clean the membranes: flow is down to 34`. For a simulated skid over
 | `Interval.new()`, `add(reading)`, `finish()` | Averages an interval's readings into one `Sample`, field by field. |
 | `bytes.encode(monitor)`, `bytes.try_decode<Monitor>(saved)` | Saves and restores a monitor. Do this across a restart, or a new monitor will take fouled membranes for clean ones. Saving uses the heap. |
 
-Save after each sample and each acknowledgement. An older save has forgotten what came after it, and so could repeat a request within the window. The bytes have no checksum, so keep them in storage that has one. If `try_decode` returns none, tell an operator, since a new monitor is only right for clean membranes.
+Only pass on readings that were taken while the skid was producing, and leave out those of a stop, a start or a flush, and of a sensor that's known to be faulty. A gauge that's slightly off gives a stopped skid some driving pressure, and an `Interval` averages whatever it's given. Either can raise a false request, or spoil the baseline until the next cleaning.
+
+Save after each acknowledgement, and after each sample before you act on its outcome. An older save has forgotten what came after it, and so could repeat a request within the window. The bytes have no checksum, so keep them in storage that has one. If `try_decode` returns none, tell an operator, since a new monitor is only right for clean membranes.
 
 Use one unit for all pressures, and any unit for flow. The temperature table runs from 0.0 to 45.0 °C.
 
@@ -57,9 +59,9 @@ Use one unit for all pressures, and any unit for flow. The temperature table run
                                 × reference_pressure / net driving pressure
 
 ## What's proved
-These hold for any settings, for a new monitor or a restored one, and over any history of samples, cleanings and restarts. A sample is low if its normalized flow is below the fraction of baseline, or is zero or less.
+These hold for any settings, for a new monitor or a restored one, and over any history of samples, cleanings and restarts. Once there's a baseline, a sample is low if its normalized flow is below the fraction of it, or is zero or less. Until then no sample is low, so a skid that passes no water after a cleaning raises no request.
 - At least `hysteresis_samples` accepted samples lie between two requests.
-- A request is raised exactly when the last `sustained_samples` accepted samples since a cleaning were all low, and there was no request in the last window. So a decline that lasts for that count and a window always leaves `needs_cleaning` set. Once there's a baseline, that includes a skid that has driving pressure and passes no water.
+- A request is raised exactly when the last `sustained_samples` accepted samples since a cleaning were all low, and there was no request in the last window. So a decline that lasts for that count and a window always leaves `needs_cleaning` set. That includes a skid that has driving pressure and stops passing water.
 - `needs_cleaning` is true from a request until the next acknowledgement, and at no other time.
 - A sample is rejected if its net driving pressure is zero or less or its temperature is outside the table, and a rejected sample changes nothing. Any other is accepted, unless its net driving pressure is too small to tell from rounding (a millionth or less of one of its pressures or the reference pressure, or under 10⁻¹²), or its flow or any pressure, including those in the settings, is beyond ±10¹².
 - Pressures that cancel on the gauges, such as 0.4, 0.2 and 0.3, are rejected however they round. That's for pressures up to 10⁷ that are within 10⁻⁸ of what the gauges show, and a reference pressure of at least 0.1.
@@ -75,7 +77,7 @@ These hold for any settings, for a new monitor or a restored one, and over any h
 - The no-heap claims are checked for a native build of this package, and of the program in test/importer.sh. To check your own build, put `claim never allocates` and `claim never frees` on your function that calls it. They aren't checked for JavaScript.
 
 ## What's checked at run time
-Restoring refuses bytes that are cut short or hold a value that's out of range, such as a baseline that isn't finite and above zero. Damage that leaves each value in range isn't noticed, and a baseline that it has made too small hides fouling.
+Restoring refuses bytes that are cut short or hold a value that's out of range, such as a baseline that isn't finite and above zero. Damage that leaves each value in range isn't noticed, and can hide fouling or raise false requests.
 
 ## What's only tested
 - That the table follows the membrane makers' curve. Each row is compared with a second formula, and four with published factors that were written from memory.

@@ -88,8 +88,8 @@ pub fn Monitor.new(chosen: Settings) -> Monitor fails BadSetting {
   }
 }
 
-// Handles one interval's sample. A rejection is a result and not a failure, since it's what every
-// sample comes to while the skid is stopped.
+// Handles one interval's sample. A rejection is a result and not a failure, since it's expected
+// while the skid is stopped.
 pub fn Monitor.observe(edit self, reading: Sample) -> Outcome {
   claim never allocates
   claim never frees

@@ -17,3 +17,26 @@ pub const at_reference = Sample {
   permeate_flow: 40.0,
   celsius: 25.0,
 }
+
+// A skid with osmotic pressure, whose flow is low below 36 once it has a baseline of 40.
+pub const brackish = Settings {
+  reference_pressure: 10.0,
+  osmotic_pressure: 2.0,
+  baseline_samples: 4,
+  trip_fraction: 0.9,
+  sustained_samples: 2,
+  hysteresis_samples: 48,
+}
+
+pub fn gauged(feed: F64, concentrate: F64, permeate: F64, flow: F64) -> Sample {
+  Sample {
+    feed_pressure: feed,
+    concentrate_pressure: concentrate,
+    permeate_pressure: permeate,
+    permeate_flow: flow,
+    celsius: 25.0,
+  }
+}
+
+// With the brackish settings, this is at the reference conditions.
+pub fn running(flow: F64) -> Sample { gauged(14.0, 12.0, 1.0, flow) }

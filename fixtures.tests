@@ -22,6 +22,7 @@ pub const at_reference = Sample {
 pub const brackish = Settings {
   reference_pressure: 10.0,
   osmotic_pressure: 2.0,
+  least_driving_pressure: 5.0,
   baseline_samples: 4,
   trip_fraction: 0.9,
   sustained_samples: 2,

@@ -16,13 +16,18 @@ pub type Normalizer {
   pub readonly reference_pressure: F64,
   pub readonly reference_factor: temperature.Factor,
   pub readonly osmotic_pressure: F64,
-} where 0.0 < reference_pressure < F64.infinity(), 0.0 <= osmotic_pressure < F64.infinity()
+  pub readonly least_driving_pressure: F64 = 0.0,  // Older saves don't have it.
+}
+  where 0.0 < reference_pressure < F64.infinity(),
+    0.0 <= osmotic_pressure < F64.infinity(),
+    0.0 <= least_driving_pressure < F64.infinity()
 
 pub Normalizer is Bytes
 
 pub spec fn Normalizer.follows(self, settings: Settings) -> Bool {
   identical(@reference_pressure, settings.reference_pressure)
     and identical(@osmotic_pressure, settings.osmotic_pressure)
+    and identical(@least_driving_pressure, settings.least_driving_pressure)
     and temperature.factor(settings.reference_celsius) == @reference_factor
 }
 
@@ -44,11 +49,13 @@ pub spec fn Normalizer.normalizes(self, sample: Sample, flow: F64) -> Bool {
 pub fn Normalizer.new(settings: Settings) -> Normalizer fails BadSetting {
   claim if succeeds { result.follows(settings) }
 
-  Settings { reference_pressure, reference_celsius, osmotic_pressure, .. } = settings
+  Settings { reference_pressure, reference_celsius, osmotic_pressure, least_driving_pressure, .. } =
+    settings
   if not (0.0 < reference_pressure < F64.infinity()) { fail :reference_pressure }
   reference_factor = temperature.factor(reference_celsius) else fail :reference_celsius
   if not (0.0 <= osmotic_pressure < F64.infinity()) { fail :osmotic_pressure }
-  Normalizer { reference_pressure, reference_factor, osmotic_pressure }
+  if not (0.0 <= least_driving_pressure < F64.infinity()) { fail :least_driving_pressure }
+  Normalizer { reference_pressure, reference_factor, osmotic_pressure, least_driving_pressure }
 }
 
 pub fn Normalizer.flow(self, sample: Sample) -> F64 fails Rejection {

@@ -87,6 +87,10 @@ test "a bad setting is named" {
   expect Normalizer.new(Settings { ..usual, reference_pressure: 0.0 }) fails :reference_pressure
   expect Normalizer.new(Settings { ..usual, reference_celsius: bad }) fails :reference_celsius
   expect Normalizer.new(Settings { ..usual, osmotic_pressure: bad }) fails :osmotic_pressure
+  expect Normalizer.new(Settings {
+    ..usual,
+    least_driving_pressure: bad,
+  }) fails :least_driving_pressure
 }
 
 expect "{BadSetting.reference_celsius}" == "reference_celsius has to be from 0 to 45"

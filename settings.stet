@@ -11,6 +11,9 @@ pub data Settings {
   // The mean osmotic pressure across the membranes, which the net driving pressure leaves out.
   osmotic_pressure: F64 = 0.0,
 
+  // A sample whose net driving pressure is below this is rejected, as a stop or a start.
+  least_driving_pressure: F64 = 0.0,
+
   // How many samples are averaged into a baseline. It has to be at least 1.
   baseline_samples: Int,
 
@@ -25,14 +28,15 @@ pub data Settings {
 }
 
 // Each case is named after the field that's wrong.
-pub table BadSetting | requirement: Str {
-  reference_pressure | "finite and above 0"
-  reference_celsius  | "from 0 to 45"
-  osmotic_pressure   | "finite and at least 0"
-  baseline_samples   | "at least 1"
-  trip_fraction      | "above 0 and at most 1"
-  sustained_samples  | "at least 1"
-  hysteresis_samples | "at least 0"
+pub table BadSetting     | requirement: Str {
+  reference_pressure     | "finite and above 0"
+  reference_celsius      | "from 0 to 45"
+  osmotic_pressure       | "finite and at least 0"
+  baseline_samples       | "at least 1"
+  trip_fraction          | "above 0 and at most 1"
+  sustained_samples      | "at least 1"
+  hysteresis_samples     | "at least 0"
+  least_driving_pressure | "finite and at least 0"
 }
 
 pub BadSetting is Shown {

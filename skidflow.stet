@@ -52,6 +52,7 @@ pub fn Monitor.new(chosen: Settings) -> Monitor fails BadSetting {
     == (0.0 < chosen.reference_pressure < F64.infinity()
       and 0.0 <= chosen.reference_celsius <= 45.0
       and 0.0 <= chosen.osmotic_pressure < F64.infinity()
+      and 0.0 <= chosen.least_driving_pressure < F64.infinity()
       and chosen.baseline_samples >= 1
       and 0.0 < chosen.trip_fraction <= 1.0
       and chosen.sustained_samples >= 1

@@ -1,6 +1,7 @@
 // A skid that's stopping or starting mustn't get clean membranes cleaned.
 
-import skidflow { Monitor }
+import random
+import skidflow { Monitor, Sample, Settings }
 import ../fixtures { brackish, gauged, running }
 
 test "a stopped skid with a trace of pressure raises no request" {
@@ -16,4 +17,30 @@ test "a start-up sample stays out of the baseline" {
   for _ in 0..4 { _ = monitor.observe(running(40.0)) }
   expect monitor.baseline_flow() == 40.0
   for _ in 0..2 { expect monitor.observe(running(40.0)) == :normal(40.0) }
+}
+
+// Pressures are drawn in whole tenths, so that it's known which side of the least they're on.
+test "wherever a clean skid stops or starts, its baseline is right and no cleaning is needed" (
+  seed: u32,
+) {
+  var rng = random.new(seed)
+  least = 1 + rng.below(100)
+  var monitor = Monitor.new(Settings { ..brackish, least_driving_pressure: F64(least) / 10.0 })
+  for n in 0..20 {
+    for _ in 0..rng.below(4) {
+      (net, permeate, drop) = (rng.below(least), rng.below(20), rng.below(20))
+      level = net + permeate + 20
+      _ = monitor.observe(Sample {
+        feed_pressure: F64(level + drop) / 10.0,
+        concentrate_pressure: F64(level - drop) / 10.0,
+        permeate_pressure: F64(permeate) / 10.0,
+        permeate_flow: if rng.below(2) == 0 { 0.0 } else { rng.float() * 40.0 },
+        celsius: rng.float() * 45.0,
+      })
+    }
+
+    expect monitor.observe(running(40.0)) == if n < 4 { :learning(40.0) } else { :normal(40.0) }
+  }
+
+  expect monitor.baseline_flow() == 40.0 and not monitor.needs_cleaning
 }

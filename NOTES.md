@@ -13,9 +13,9 @@
 
 ## Rules that must always hold
 1. Two cleaning requests are never raised within one hysteresis window of samples, even with a cleaning or a restart from the latest save between them.
-2. A sample whose net driving pressure is zero or less, or whose temperature is outside the table, is rejected and never counts toward a trip.
+2. A sample whose net driving pressure is zero or less, or below the least that I set, or whose temperature is outside the table, is rejected and never affects a baseline or a request.
 3. I'm only asked to clean after normalized flow has stayed below the configured fraction of baseline for the sustained count, and the request stands until I acknowledge a cleaning.
-4. Once there's a baseline, a decline that lasts is never missed.
+4. Once there's a baseline, a decline that lasts is never missed while the skid has enough driving pressure, however little water it passes.
 5. A baseline is finite and above zero. Once learned, it stays put until I acknowledge a cleaning, which starts a fresh one.
 6. The temperature lookup always falls within the table, and no sample can crash the controller.
 7. Handling a sample never allocates or frees memory.
@@ -23,6 +23,7 @@
 ## Other rules
 - A sample with a NaN or infinite reading is rejected too, as is one whose arithmetic overflows.
 - A net driving pressure counts as zero if it's no more than a millionth of the sample's largest pressure, or of the reference pressure (taken as 100,000 at most). Rounding can leave that much where pressures cancel.
+- Exactly the least driving pressure is accepted. They're compared in F64s, so a tie in decimals can round either way.
 - A temperature is tested against the table's ends before it's rounded, so 45.01 °C is rejected. One that's halfway between two tenths rounds up.
 - A flow is compared with the fraction times the baseline in F64s, and isn't low if they're equal. A tie in decimals can round either way, so 11.7 is below 0.9 of 13.
 - A flow of zero or less, with driving pressure behind it, is low, but is left out of a baseline that's being learned.

@@ -9,6 +9,7 @@ import ./temperature
 pub type Rejection =
   | not_finite           // A reading is NaN or infinite.
   | no_driving_pressure  // It's zero or less, or too small to tell from rounding.
+  | below_least_driving_pressure
   | temperature_outside_table
   | overflow  // The net driving pressure or the normalized flow is too large for an F64.
 
@@ -66,9 +67,15 @@ pub fn Normalizer.flow(self, sample: Sample) -> F64 fails Rejection {
     if sample.permeate_flow <= 0.0 { result <= 0.0 } else { result >= 0.0 }
   }
 
+  // So with no least set, no sample is rejected for this reason.
+  claim if fails :below_least_driving_pressure {
+    0.0 < @net_pressure(sample) < @least_driving_pressure
+  }
+
   if not sample.is_finite() { fail :not_finite }
   pressure = @driving_pressure(sample)
   if pressure <= @rounding_margin(sample) { fail :no_driving_pressure }
+  if pressure < @least_driving_pressure { fail :below_least_driving_pressure }
   factor = temperature.factor(sample.celsius) else fail :temperature_outside_table
 
   // Both ratios are exactly 1 at the reference conditions, so there the flow comes back unchanged.

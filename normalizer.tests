@@ -1,4 +1,4 @@
-import ./fixtures { at_reference, usual }
+import ./fixtures { at_reference, brackish, gauged, usual }
 
 fn normalized(sample: Sample) -> F64 { Normalizer.new(usual).flow(sample) }
 
@@ -49,6 +49,21 @@ test "so does one within a millionth of the sample's largest pressure" {
 test "no reference pressure makes a running skid look stopped" {
   normalizer = Normalizer.new(Settings { ..usual, reference_pressure: each(1e7, 1e100) })
   expect normalizer.flow(Sample { ..at_reference, permeate_pressure: each(1.0, 10.89) }) succeeds
+}
+
+test "exactly the least driving pressure is accepted, and less is rejected" {
+  normalizer = Normalizer.new(brackish)
+  expect normalizer.flow(gauged(9.0, 7.0, 1.0, 20.0)) == 40.0
+  below = gauged(each(8.5, 8.999_999_999), 7.0, 1.0, 20.0)
+  expect normalizer.flow(below) fails :below_least_driving_pressure
+}
+
+test "that reason comes after no driving pressure, and before the temperature" {
+  normalizer = Normalizer.new(brackish)
+  expect normalizer.flow(gauged(3.0, 3.0, 1.0, 20.0)) fails :no_driving_pressure
+  expect normalizer.flow(gauged(8.5, 7.0, 1.0, F64.nan())) fails :not_finite
+  hot = Sample { ..gauged(8.5, 7.0, 1.0, 20.0), celsius: 50.0 }
+  expect normalizer.flow(hot) fails :below_least_driving_pressure
 }
 
 test "the table's ends are accepted, and what's past them is rejected" {

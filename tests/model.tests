@@ -38,6 +38,7 @@ fn Model.observe(edit self, sample: Sample) -> Outcome {
     - (sample.permeate_pressure + @settings.osmotic_pressure)
 
   if pressure <= 0.0 { return :rejected(:no_driving_pressure) }
+  if pressure < @settings.least_driving_pressure { return :rejected(:below_least_driving_pressure) }
   if sample.celsius < 0.0 or sample.celsius > 45.0 { return :rejected(:temperature_outside_table) }
   flow_at_25 = sample.permeate_flow * factor_to_25(sample.celsius)
   flow =
@@ -72,7 +73,7 @@ fn agree(a: Outcome, b: Outcome) -> Bool {
   }
 }
 
-// About one in five is rejected, and a few have no flow or a reversed one.
+// At least one in five is rejected, and a few have no flow or a reversed one.
 fn random_sample(edit rng: random.Rng) -> Sample {
   Sample {
     feed_pressure: F64(10 + rng.below(6)),
@@ -89,6 +90,7 @@ test "the monitor agrees with a plain version over a long history" (seed: u32) {
     reference_pressure: 5.0 + rng.float() * 10.0,
     reference_celsius: rng.float() * 45.0,
     osmotic_pressure: F64(rng.below(3)),
+    least_driving_pressure: each(0.0, F64(1 + rng.below(8))),
     baseline_samples: 1 + rng.below(4),
     trip_fraction: 0.5 + rng.float() / 2.0,
     sustained_samples: 1 + rng.below(4),

@@ -4,16 +4,28 @@ import random
 import skidflow { Monitor, Sample, Settings }
 import ../fixtures { brackish, gauged, running }
 
+const stopped = gauged(2.1, 2.1, 0.0, 0.0)
+
 test "a stopped skid with a trace of pressure raises no request" {
   var monitor = Monitor.new(brackish)
   for _ in 0..4 { _ = monitor.observe(running(40.0)) }
-  for _ in 0..2 { _ = monitor.observe(gauged(2.1, 2.1, 0.0, 0.0)) }
+  for _ in 0..2 {
+    expect monitor.observe(stopped) == :rejected(:below_least_driving_pressure)
+  }
+
   expect not monitor.needs_cleaning
+}
+
+test "with no least driving pressure, it does" {
+  var monitor = Monitor.new(Settings { ..brackish, least_driving_pressure: 0.0 })
+  for _ in 0..4 { _ = monitor.observe(running(40.0)) }
+  expect monitor.observe(stopped) == :low(0.0)
+  expect monitor.observe(stopped) == :cleaning_request(0.0)
 }
 
 test "a start-up sample stays out of the baseline" {
   var monitor = Monitor.new(brackish)
-  _ = monitor.observe(gauged(3.2, 3.0, 1.0, 2.0))
+  expect monitor.observe(gauged(3.2, 3.0, 1.0, 2.0)) == :rejected(:below_least_driving_pressure)
   for _ in 0..4 { _ = monitor.observe(running(40.0)) }
   expect monitor.baseline_flow() == 40.0
   for _ in 0..2 { expect monitor.observe(running(40.0)) == :normal(40.0) }

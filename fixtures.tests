@@ -24,6 +24,7 @@ pub const brackish = Settings {
   osmotic_pressure: 2.0,
   least_driving_pressure: 5.0,
   baseline_samples: 4,
+  least_baseline_flow: 10.0,
   trip_fraction: 0.9,
   sustained_samples: 2,
   hysteresis_samples: 48,

@@ -137,8 +137,12 @@ pub fn a_request_stands_until_acknowledged(start: Monitor, events: [Event]) -> B
   true
 }
 
-// There's a baseline as soon as enough accepted samples have shown flow since the last cleaning,
-// and not before.
+fn has_least_flow(start: Monitor, event: Event) -> Bool {
+  event is :sample(sample) and sample.permeate_flow >= start.least_baseline_flow
+}
+
+// There's a baseline as soon as enough accepted samples have shown the least flow since the last
+// cleaning, and not before.
 pub fn baseline_is_learned_on_time(start: Monitor, events: [Event]) -> Bool {
   claim succeeds and result
 
@@ -146,12 +150,13 @@ pub fn baseline_is_learned_on_time(start: Monitor, events: [Event]) -> Bool {
   var monitor = start, flowing = i128(start.baseline.learned)
   for event in events {
     invariant monitor.baseline.needed == needed
+    invariant monitor.least_baseline_flow == start.least_baseline_flow
     invariant monitor.baseline.learned == flowing
 
     if event is :cleaning { flowing = 0 }
     match apply(edit monitor, event) {
       none | some(:rejected(_)) => {}
-      some(:learning(flow)) => if flow > 0.0 { flowing += 1 }
+      some(:learning(flow)) => if flow > 0.0 and has_least_flow(start, event) { flowing += 1 }
       else => if flowing != needed { return false }
     }
 
@@ -162,14 +167,16 @@ pub fn baseline_is_learned_on_time(start: Monitor, events: [Event]) -> Bool {
   true
 }
 
-// A baseline is never below or above all the flows that it was learned from, so nothing from before
-// the last cleaning can drag it down. A restored monitor's mean stands for the flows it had seen.
+// A baseline is never below or above all the flows that it was learned from, so neither a trickle
+// nor anything from before the last cleaning can drag it down. A restored monitor's mean stands for
+// the flows it had seen.
 pub fn baseline_lies_among_its_flows(start: Monitor, events: [Event]) -> Bool {
   claim succeeds and result
 
   var monitor = start, range: (F64, F64)? = none
   if start.baseline.learned > 0 { range = (start.baseline.mean, start.baseline.mean) }
   for event in events {
+    invariant monitor.least_baseline_flow == start.least_baseline_flow
     invariant if range is some((least, greatest)) {
       monitor.baseline.learned > 0 and least <= monitor.baseline.mean <= greatest
     } else {
@@ -177,7 +184,9 @@ pub fn baseline_lies_among_its_flows(start: Monitor, events: [Event]) -> Bool {
     }
 
     if event is :cleaning { range = none }
-    if apply(edit monitor, event) is some(:learning(flow)) and flow > 0.0 {
+    if apply(edit monitor, event) is some(:learning(flow))
+        and flow > 0.0
+        and has_least_flow(start, event) {
       (least, greatest) = range else (flow, flow)
       range = (min(least, flow), max(greatest, flow))
     }

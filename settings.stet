@@ -17,6 +17,9 @@ pub data Settings {
   // How many samples are averaged into a baseline. It has to be at least 1.
   baseline_samples: Int,
 
+  // While a baseline is learned, a sample whose measured flow is below this is left out of it.
+  least_baseline_flow: F64 = 0.0,
+
   // A sample is low if its normalized flow is below this fraction of the baseline, such as 0.9.
   trip_fraction: F64,
 
@@ -37,6 +40,7 @@ pub table BadSetting     | requirement: Str {
   sustained_samples      | "at least 1"
   hysteresis_samples     | "at least 0"
   least_driving_pressure | "finite and at least 0"
+  least_baseline_flow    | "finite and at least 0"
 }
 
 pub BadSetting is Shown {

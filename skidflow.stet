@@ -33,12 +33,13 @@ pub type Monitor {
   // The rules in proved.stet read these.
   internal readonly normalizer: Normalizer,
   internal readonly baseline: Baseline,
+  internal readonly least_baseline_flow: F64 = 0.0,  // Older saves don't have it.
   internal readonly trip_fraction: F64,
   internal readonly trip: Trip,
 
   // True from a cleaning request until the next acknowledgement.
   pub readonly needs_cleaning: Bool,
-} where 0.0 < trip_fraction <= 1.0
+} where 0.0 <= least_baseline_flow < F64.infinity(), 0.0 < trip_fraction <= 1.0
 
 // A controller can save its monitor, so that after a restart it doesn't learn a baseline from
 // membranes that are already fouled.
@@ -54,6 +55,7 @@ pub fn Monitor.new(chosen: Settings) -> Monitor fails BadSetting {
       and 0.0 <= chosen.osmotic_pressure < F64.infinity()
       and 0.0 <= chosen.least_driving_pressure < F64.infinity()
       and chosen.baseline_samples >= 1
+      and 0.0 <= chosen.least_baseline_flow < F64.infinity()
       and 0.0 < chosen.trip_fraction <= 1.0
       and chosen.sustained_samples >= 1
       and chosen.hysteresis_samples >= 0)
@@ -62,6 +64,7 @@ pub fn Monitor.new(chosen: Settings) -> Monitor fails BadSetting {
   claim if succeeds {
     result.normalizer.follows(chosen)
       and result.baseline.needed == chosen.baseline_samples
+      and result.least_baseline_flow == chosen.least_baseline_flow
       and result.trip_fraction == chosen.trip_fraction
       and result.trip.sustained_samples == chosen.sustained_samples
       and result.trip.hysteresis_samples == chosen.hysteresis_samples
@@ -76,6 +79,7 @@ pub fn Monitor.new(chosen: Settings) -> Monitor fails BadSetting {
 
   flow_normalizer = Normalizer.new(chosen)
   if chosen.baseline_samples < 1 { fail :baseline_samples }
+  if not (0.0 <= chosen.least_baseline_flow < F64.infinity()) { fail :least_baseline_flow }
   if not (0.0 < chosen.trip_fraction <= 1.0) { fail :trip_fraction }
   if chosen.sustained_samples < 1 { fail :sustained_samples }
   if chosen.hysteresis_samples < 0 { fail :hysteresis_samples }
@@ -83,6 +87,7 @@ pub fn Monitor.new(chosen: Settings) -> Monitor fails BadSetting {
   Monitor {
     normalizer: flow_normalizer,
     baseline: Baseline.new(chosen.baseline_samples),
+    least_baseline_flow: chosen.least_baseline_flow,
     trip_fraction: chosen.trip_fraction,
     trip: Trip.new(chosen.sustained_samples, chosen.hysteresis_samples),
     needs_cleaning: false,

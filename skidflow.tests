@@ -118,6 +118,8 @@ test "a bad setting is named" {
   expect Monitor.new(Settings { ..usual, baseline_samples: 0 }) fails :baseline_samples
   expect Monitor.new(Settings { ..usual, sustained_samples: 0 }) fails :sustained_samples
   expect Monitor.new(Settings { ..usual, hysteresis_samples: -1 }) fails :hysteresis_samples
+  least_baseline_flow = each(-1.0, F64.nan(), F64.infinity())
+  expect Monitor.new(Settings { ..usual, least_baseline_flow }) fails :least_baseline_flow
   trip_fraction = each(0.0, 1.001, 90.0, F64.nan())
   expect Monitor.new(Settings { ..usual, trip_fraction }) fails :trip_fraction
 }

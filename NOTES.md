@@ -1,7 +1,6 @@
 # Notes
 
 ## Open questions about the spec
-- **Should there be a least driving pressure, and a least flow for a baseline?** The spec only rejects a pressure of zero or less, so there's neither. A stopped skid whose feed gauge reads 0.02 bar is accepted, counts as low and raises requests. While a baseline is learned, one such sample with a trickle of 0.2 makes a baseline of 40 into 46.7, and 6 of 24 samples that read 0.05 through a shut valve make it 30, which hides a 30% decline. Two more settings would stop most of that, but would change the saved format.
 - **Should an `Interval` leave out readings that would be rejected alone?** It averages them all, as the spec suggests, and only the mean is accepted or rejected. With an osmotic pressure of 2 and a driving pressure of 10, a skid that ran for half the interval shows a flow of 50 for 40, and one that ran for 11 minutes of 60 shows 367. That's likeliest just after a cleaning, where it spoils the baseline. One reading of 850 °C among 60 makes 40 into 27.
 - **Should a skid that passes no water after a cleaning raise a request?** It doesn't. With no flow there's no baseline, so it stays `:learning` for good.
 - **Which temperature table?** None is given. This one runs from 0.0 to 45.0 °C and follows the usual curve for polyamide membranes, `exp(k × (1/(273 + T) − 1/298))`, where k is 3020 up to 25 °C and 2640 above. Check it against the membrane's data sheet.
@@ -27,6 +26,7 @@
 - A temperature is tested against the table's ends before it's rounded, so 45.01 °C is rejected. One that's halfway between two tenths rounds up.
 - A flow is compared with the fraction times the baseline in F64s, and isn't low if they're equal. A tie in decimals can round either way, so 11.7 is below 0.9 of 13.
 - A flow of zero or less, with driving pressure behind it, is low, but is left out of a baseline that's being learned.
+- A sample whose measured flow is below the least for a baseline is accepted, but left out of it. Exactly the least is learned. Once there's a baseline, that setting plays no part.
 - No request is raised while a baseline is being learned, though those samples use up the hysteresis window.
 - A cleaning may be acknowledged without a request. It ends any run of low samples.
 - A saved monitor includes its settings, so new settings need a new monitor and a new baseline.

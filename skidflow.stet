@@ -130,7 +130,8 @@ pub fn Monitor.observe(edit self, reading: Sample) -> Outcome {
 
   flow = @normalizer.flow(reading) catch reason { return :rejected(reason) }
   clean_flow = @baseline_flow() else {
-    @baseline.learn(flow)
+    // A shut valve can still pass a trickle, which would drag the baseline down and hide fouling.
+    if reading.permeate_flow >= @least_baseline_flow { @baseline.learn(flow) }
     _ = @trip.count(is_low: false)  // The hysteresis window runs on while a baseline is learned.
     return :learning(flow)
   }

@@ -6,9 +6,11 @@ import random
 import skidflow { Monitor, Outcome, Sample, Settings }
 import ../fixtures { at_reference, usual }
 
+data Flow { measured: F64, normalized: F64 }
+
 type Model {
   settings: Settings,
-  flows_since_cleaning: List<F64> = [],
+  flows_since_cleaning: List<Flow> = [],
 
   // Whether each accepted sample raised a request.
   requests: List<Bool> = [],
@@ -23,9 +25,12 @@ fn factor_to_25(celsius: F64) -> F64 {
 // Returns the baseline and the flows that came after it.
 fn Model.baseline_and_rest(self) -> (F64, List<F64>)? {
   for end in 0..=@flows_since_cleaning.size {
-    flowing = @flows_since_cleaning[..end].filter(flow => flow > 0.0)
+    flowing = @flows_since_cleaning[..end].filter(
+      flow => flow.normalized > 0.0 and flow.measured >= @settings.least_baseline_flow
+    )
     if flowing.size == @settings.baseline_samples {
-      return (flowing.sum() / F64(flowing.size), copy @flows_since_cleaning[end..])
+      mean = flowing.sum(flow => flow.normalized) / F64(flowing.size)
+      return (mean, @flows_since_cleaning[end..].map(flow => flow.normalized))
     }
   }
 
@@ -44,7 +49,7 @@ fn Model.observe(edit self, sample: Sample) -> Outcome {
   flow =
     flow_at_25 / factor_to_25(@settings.reference_celsius) * @settings.reference_pressure / pressure
 
-  @flows_since_cleaning.push(flow)
+  @flows_since_cleaning.push(Flow { measured: sample.permeate_flow, normalized: flow })
   outcome = @judge(flow)
   @requests.push(outcome is :cleaning_request(_))
   outcome
@@ -92,6 +97,7 @@ test "the monitor agrees with a plain version over a long history" (seed: u32) {
     osmotic_pressure: F64(rng.below(3)),
     least_driving_pressure: each(0.0, F64(1 + rng.below(8))),
     baseline_samples: 1 + rng.below(4),
+    least_baseline_flow: each(0.0, rng.float() * 30.0),
     trip_fraction: 0.5 + rng.float() / 2.0,
     sustained_samples: 1 + rng.below(4),
     hysteresis_samples: rng.below(12),

@@ -4,7 +4,7 @@
 // that no setting can overflow them and escape a rule.
 
 import bytes
-import ./skidflow { Monitor, Outcome, Sample }
+import ./skidflow { Interval, Monitor, Outcome, Sample }
 
 pub type Event = sample(Sample) | cleaning | restart
 pub type NotRestored {}
@@ -241,6 +241,28 @@ pub fn only_bad_samples_are_rejected(start: Monitor, events: [Event], sample: Sa
   }
 
   monitor.observe(sample)
+}
+
+// Gives each reading both to a monitor and to its screened interval. The result is the plain mean
+// of those that the monitor accepted, so the others have no effect on it, and a count of the
+// others.
+pub fn only_accepted_readings_are_averaged(start: Monitor, events: [Event]) -> ProofOnly<Bool> {
+  claim succeeds and result
+
+  var monitor = start, screened = start.screened_interval(), accepted = Interval.new(), rejected = 0
+  for at, event in events {
+    invariant identical(monitor.normalizer, start.normalizer)
+    invariant identical(screened.normalizer, start.normalizer)
+    invariant identical(screened.kept, accepted) and screened.left_out == rejected <= at
+
+    outcome = apply(edit monitor, event)
+    :sample(reading) = event else continue
+    screened.add(reading)
+    if outcome is some(:rejected(_)) { rejected += 1 } else { accepted.add(reading) }
+  }
+
+  (average, mean) = (screened.finish(), accepted.finish())
+  proof_only(average.left_out == rejected and identical(average.sample, mean))
 }
 
 // What the gauges show, in millionths of their unit, so that the sums are exact. The range is 100

@@ -11,11 +11,14 @@ import bytes { Bytes }
 import ./baseline { Baseline }
 import ./normalizer { Normalizer }
 import ./sample
+import ./screened
 import ./settings
 import ./trip { Trip }
 
 pub type Sample = sample.Sample
 pub type Interval = sample.Interval
+pub type ScreenedInterval = screened.ScreenedInterval
+pub type Average = screened.Average
 pub type Settings = settings.Settings
 pub type BadSetting = settings.BadSetting
 pub type Rejection = normalizer.Rejection
@@ -144,6 +147,15 @@ pub fn Monitor.observe(edit self, reading: Sample) -> Outcome {
   }
 
   if is_low { :low(flow) } else { :normal(flow) }
+}
+
+// Returns an empty interval that averages only the readings that this monitor would accept. It goes
+// by the settings alone, so it can be kept for as long as they are.
+pub fn Monitor.screened_interval(self) -> ScreenedInterval {
+  claim never allocates
+  claim never panics
+
+  ScreenedInterval.new(@normalizer)
 }
 
 // Starts a fresh baseline, whether or not a cleaning was requested.

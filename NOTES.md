@@ -1,7 +1,6 @@
 # Notes
 
 ## Open questions about the spec
-- **Should an `Interval` leave out readings that would be rejected alone?** It averages them all, as the spec suggests, and only the mean is accepted or rejected. With an osmotic pressure of 2 and a driving pressure of 10, a skid that ran for half the interval shows a flow of 50 for 40, and one that ran for 11 minutes of 60 shows 367. That's likeliest just after a cleaning, where it spoils the baseline. One reading of 850 °C among 60 makes 40 into 27.
 - **Should a skid that passes no water after a cleaning raise a request?** It doesn't. With no flow there's no baseline, so it stays `:learning` for good.
 - **Which temperature table?** None is given. This one runs from 0.0 to 45.0 °C and follows the usual curve for polyamide membranes, `exp(k × (1/(273 + T) − 1/298))`, where k is 3020 up to 25 °C and 2640 above. Check it against the membrane's data sheet.
 - **What is net driving pressure?** A sample has no salinity, so it's the mean of the feed and concentrate pressures, less the permeate pressure, less a fixed osmotic pressure from the settings (0 unless it's set).
@@ -12,7 +11,7 @@
 
 ## Rules that must always hold
 1. Two cleaning requests are never raised within one hysteresis window of samples, even with a cleaning or a restart from the latest save between them.
-2. A sample whose net driving pressure is zero or less, or below the least that I set, or whose temperature is outside the table, is rejected and never affects a baseline or a request.
+2. A sample whose net driving pressure is zero or less, or below the least that I set, or whose temperature is outside the table, is rejected and never affects a baseline or a request, whether it comes alone or through a `ScreenedInterval`.
 3. I'm only asked to clean after normalized flow has stayed below the configured fraction of baseline for the sustained count, and the request stands until I acknowledge a cleaning.
 4. Once there's a baseline, a decline that lasts is never missed while the skid has enough driving pressure, however little water it passes.
 5. A baseline is finite and above zero. Once learned, it stays put until I acknowledge a cleaning, which starts a fresh one.

@@ -25,6 +25,12 @@ pub fn ScreenedInterval.add(edit self, reading: Sample) {
   claim never panics
   claim terminates
 
+  _ = @normalizer.flow(reading) catch _ {
+    // Like an Interval's count, this stops rather than overflow.
+    if @left_out < Int.max_value() { @left_out += 1 }
+    return
+  }
+
   @kept.add(reading)
 }
 

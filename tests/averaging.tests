@@ -21,3 +21,19 @@ test "one faulty reading doesn't spoil the rest" {
   faulty = each(Sample { ..good, celsius: 850.0 }, running(F64.nan()))
   expect average(List.filled(59, good) + [faulty]) == Average { sample: good, left_out: 1 }
 }
+
+test "readings from a start are left out, like those from a stop" {
+  readings = [gauged(3.2, 3.0, 1.0, 2.0), gauged(8.5, 7.0, 1.0, 19.0), good]
+  expect average(readings) == Average { sample: good, left_out: 2 }
+}
+
+test "with none kept there's no sample, and the next interval starts afresh" {
+  var interval = Monitor.new(brackish).screened_interval()
+  for _ in 0..60 { interval.add(stopped) }
+  expect interval.finish() == Average { sample: none, left_out: 60 }
+
+  // Low flow alone leaves nothing out.
+  for flow in [40.0, 0.0] { interval.add(running(flow)) }
+  expect interval.finish() == Average { sample: running(20.0), left_out: 0 }
+  expect interval.finish() == Average { sample: none, left_out: 0 }
+}

@@ -37,3 +37,13 @@ test "with none kept there's no sample, and the next interval starts afresh" {
   expect interval.finish() == Average { sample: running(20.0), left_out: 0 }
   expect interval.finish() == Average { sample: none, left_out: 0 }
 }
+
+// Each reading has a driving pressure of exactly 5, but their plain mean's rounds to just under it.
+test "a skid that loses its flow at exactly the least driving pressure isn't missed" {
+  var monitor = Monitor.new(brackish)
+  for _ in 0..4 { _ = monitor.observe(good) }
+  dry = gauged(8.4, 7.6, 1.0, 0.0)
+  sample = average(List.filled(60, dry)).sample else panic("it kept readings")
+  expect monitor.observe(sample) == :low(0.0)
+  expect monitor.observe(sample) == :cleaning_request(0.0)
+}

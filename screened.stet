@@ -42,6 +42,11 @@ pub fn ScreenedInterval.finish(edit self) -> Average {
   claim terminates
   claim identical(self, ScreenedInterval.new(old @normalizer))
 
+  // Readings that each have enough driving pressure never make a sample that has too little.
+  claim if result.sample is some(sample) {
+    not (@normalizer.net_pressure(sample) < @normalizer.least_driving_pressure)
+  }
+
   var ended = replace(edit self, ScreenedInterval.new(@normalizer))
   Average { sample: ended.kept.finish(), left_out: ended.left_out }
 }

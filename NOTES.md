@@ -22,6 +22,7 @@
 - A sample with a NaN or infinite reading is rejected too, as is one whose arithmetic overflows.
 - A net driving pressure counts as zero if it's no more than a millionth of the sample's largest pressure, or of the reference pressure (taken as 100,000 at most). Rounding can leave that much where pressures cancel.
 - Exactly the least driving pressure is accepted. They're compared in F64s, so a tie in decimals can round either way.
+- If rounding puts a `ScreenedInterval`'s mean below the least driving pressure, its sample has the last kept reading's pressures, with the mean flow and temperature.
 - A temperature is tested against the table's ends before it's rounded, so 45.01 °C is rejected. One that's halfway between two tenths rounds up.
 - A flow is compared with the fraction times the baseline in F64s, and isn't low if they're equal. A tie in decimals can round either way, so 11.7 is below 0.9 of 13.
 - A flow of zero or less, with driving pressure behind it, is low, but is left out of a baseline that's being learned.

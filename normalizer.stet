@@ -84,7 +84,7 @@ pub fn Normalizer.flow(self, sample: Sample) -> F64 fails Rejection {
   flow
 }
 
-fn Normalizer.driving_pressure(self, sample: Sample) -> F64 {
+pub fn Normalizer.driving_pressure(self, sample: Sample) -> F64 {
   feed_side = (sample.feed_pressure + sample.concentrate_pressure) / 2.0
   feed_side - sample.permeate_pressure - @osmotic_pressure
 }

@@ -243,26 +243,44 @@ pub fn only_bad_samples_are_rejected(start: Monitor, events: [Event], sample: Sa
   monitor.observe(sample)
 }
 
-// Gives each reading both to a monitor and to its screened interval. The result is the plain mean
-// of those that the monitor accepted, so the others have no effect on it, and a count of the
-// others.
+// Gives each reading both to a monitor and to its screened interval, whose sample is then made only
+// from those that the monitor accepted, and which has counted the others. The sample is their plain
+// mean, but with the last one's pressures if the mean's fall below the least.
 pub fn only_accepted_readings_are_averaged(start: Monitor, events: [Event]) -> ProofOnly<Bool> {
   claim succeeds and result
 
-  var monitor = start, screened = start.screened_interval(), accepted = Interval.new(), rejected = 0
+  var monitor = start, screened = start.screened_interval()
+  var accepted = Interval.new(), last: Sample? = none, rejected = 0
   for at, event in events {
     invariant identical(monitor.normalizer, start.normalizer)
     invariant identical(screened.normalizer, start.normalizer)
     invariant identical(screened.kept, accepted) and screened.left_out == rejected <= at
+    invariant identical(screened.latest_kept, last) and (last is none) == (accepted.count == 0)
 
     outcome = apply(edit monitor, event)
     :sample(reading) = event else continue
     screened.add(reading)
-    if outcome is some(:rejected(_)) { rejected += 1 } else { accepted.add(reading) }
+    if outcome is some(:rejected(_)) {
+      rejected += 1
+    } else {
+      accepted.add(reading)
+      last = reading
+    }
   }
 
-  (average, mean) = (screened.finish(), accepted.finish())
-  proof_only(average.left_out == rejected and identical(average.sample, mean))
+  (average, plain) = (screened.finish(), accepted.finish())
+  proof_only(
+    average.left_out == rejected and match (plain, last) {
+      (some(mean), some(reading))
+        if start.normalizer.net_pressure(mean) < start.normalizer.least_driving_pressure =>
+          identical(average.sample, some(Sample {
+            ..reading,
+            permeate_flow: mean.permeate_flow,
+            celsius: mean.celsius,
+          }))
+      else => identical(average.sample, plain)
+    }
+  )
 }
 
 // What the gauges show, in millionths of their unit, so that the sums are exact. The range is 100

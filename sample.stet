@@ -29,7 +29,7 @@ const zero = Sample {
 
 // Averages readings into one sample, for a controller that reads its sensors several times in an
 // interval.
-pub type Interval { sum: Sample, count: Int } where count >= 0
+pub type Interval { sum: Sample, internal readonly count: Int } where count >= 0
 
 pub fn Interval.new() -> Interval {
   claim never panics

@@ -12,11 +12,15 @@ pub type ScreenedInterval {
   // The rules in proved.stet read these.
   internal readonly normalizer: Normalizer,
   internal readonly kept: Interval,
+  internal readonly latest_kept: Sample?,
   internal readonly left_out: Int,
 } where left_out >= 0
+  claim if @latest_kept is some(reading) {
+    not (@normalizer.net_pressure(reading) < @normalizer.least_driving_pressure)
+  }
 
 internal fn ScreenedInterval.new(normalizer: Normalizer) -> ScreenedInterval {
-  ScreenedInterval { normalizer, kept: Interval.new(), left_out: 0 }
+  ScreenedInterval { normalizer, kept: Interval.new(), latest_kept: none, left_out: 0 }
 }
 
 pub fn ScreenedInterval.add(edit self, reading: Sample) {
@@ -32,6 +36,7 @@ pub fn ScreenedInterval.add(edit self, reading: Sample) {
   }
 
   @kept.add(reading)
+  @latest_kept = reading
 }
 
 // Returns this interval's average, and starts the next.
@@ -48,5 +53,17 @@ pub fn ScreenedInterval.finish(edit self) -> Average {
   }
 
   var ended = replace(edit self, ScreenedInterval.new(@normalizer))
-  Average { sample: ended.kept.finish(), left_out: ended.left_out }
+  left_out = ended.left_out
+  (some(mean), some(latest)) = (ended.kept.finish(), ended.latest_kept)
+    else return Average { sample: none, left_out }
+
+  // If the readings are all at the least driving pressure, their mean can round to just below it,
+  // and the monitor would never see this skid. Any one of them then has the right pressure.
+  sample = if @normalizer.driving_pressure(mean) < @normalizer.least_driving_pressure {
+    Sample { ..latest, permeate_flow: mean.permeate_flow, celsius: mean.celsius }
+  } else {
+    mean
+  }
+
+  Average { sample, left_out }
 }

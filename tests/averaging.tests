@@ -1,5 +1,6 @@
 // Readings that mean nothing mustn't get into an interval's sample.
 
+import random
 import skidflow { Average, Monitor, Sample }
 import ../fixtures { brackish, gauged, running }
 
@@ -46,4 +47,31 @@ test "a skid that loses its flow at exactly the least driving pressure isn't mis
   sample = average(List.filled(60, dry)).sample else panic("it kept readings")
   expect monitor.observe(sample) == :low(0.0)
   expect monitor.observe(sample) == :cleaning_request(0.0)
+}
+
+// Their gauges all show a driving pressure of 5, and their temperatures are at the table's ends.
+test "readings that are only just accepted make a sample that's accepted, with their mean flow" (
+  seed: u32,
+) {
+  var rng = random.new(seed), monitor = Monitor.new(brackish)
+  var interval = monitor.screened_interval(), flows = List<F64>()
+  celsius = each(0.0, 45.0)
+  for _ in 0..1 + rng.below(60) {
+    (permeate, drop, flow) = (rng.below(20), rng.below(20), F64(rng.below(40)))
+    (feed, concentrate) = (70 + permeate + drop, 70 + permeate - drop)
+    reading = Sample {
+      ..gauged(F64(feed) / 10.0, F64(concentrate) / 10.0, F64(permeate) / 10.0, flow),
+      celsius,
+    }
+
+    interval.add(reading)
+    if monitor.observe(reading) is not :rejected(_) { flows.push(flow) }
+  }
+
+  // A tie in decimals can round either way, but this one is always kept.
+  interval.add(Sample { ..gauged(9.0, 7.0, 1.0, 20.0), celsius })
+  flows.push(20.0)
+  sample = interval.finish().sample else panic("it kept a reading")
+  expect sample.permeate_flow == flows.sum() / F64(flows.size) and sample.celsius == celsius
+  expect monitor.observe(sample) is not :rejected(_)
 }

@@ -170,6 +170,20 @@ pub fn Monitor.acknowledge_cleaning(edit self) {
   @needs_cleaning = false
 }
 
+// Returns bytes that hold the whole monitor, with its settings.
+pub fn Monitor.save(self) -> List<u8> {
+  claim never panics
+
+  bytes.encode(self)
+}
+
+// Returns the monitor that was saved, or none if the bytes are damaged.
+pub fn Monitor.restore(saved: [u8]) -> Monitor? {
+  claim never panics
+
+  bytes.try_decode<Monitor>(saved)
+}
+
 // The normalized flow after the last cleaning, or none while that's being learned.
 pub fn Monitor.baseline_flow(self) -> F64? {
   claim never panics

@@ -1,7 +1,6 @@
 // Compares the package with a plain version, which keeps the whole history and rereads it for each
 // sample. It's written from SPEC.md and NOTES.md, and calls none of the package's code.
 
-import bytes
 import random
 import skidflow { Monitor, Outcome, Sample, Settings }
 import ../fixtures { at_reference, usual }
@@ -107,7 +106,7 @@ test "the monitor agrees with a plain version over a long history" (seed: u32) {
   for _ in 0..300 {
     // The plain version knows nothing of restarts.
     if rng.below(10) == 0 {
-      monitor = bytes.try_decode<Monitor>(bytes.encode(monitor)) else panic("it doesn't read back")
+      monitor = Monitor.restore(monitor.save()) else panic("it doesn't read back")
     }
 
     if rng.below(30) == 0 {

@@ -1,6 +1,5 @@
 // A damaged save mustn't be restored, and a sound one must.
 
-import bytes
 import skidflow { Monitor }
 import ../fixtures { brackish, running }
 
@@ -11,12 +10,12 @@ fn after(flows: [F64]) -> Monitor {
 }
 
 test "a save with any one byte changed to any other value is refused" {
-  saved = bytes.encode(after([40.0, 40.0, 40.0, 40.0, 28.0]))
+  saved = after([40.0, 40.0, 40.0, 40.0, 28.0]).save()
   for at in 0..saved.size {
     for change in 1..=255 {
       var damaged = copy saved
       damaged[at] ^= u8(change)
-      expect bytes.try_decode<Monitor>(damaged) is none
+      expect Monitor.restore(damaged) is none
     }
   }
 }

@@ -7,7 +7,6 @@
 - **How is a baseline taken?** It's the mean normalized flow of a configured number of samples, the first after start-up or a cleaning acknowledgement.
 - **Does a rejected sample break a run of low ones, or use up the hysteresis window?** It does neither, so a flaky sensor can't hide a decline or hasten a request.
 - **Is a request repeated if nobody cleans?** Yes, after each hysteresis window, for as long as the decline lasts.
-- **Should a saved monitor have a checksum?** It has none, and that's left to the controller's storage. Without one, a flipped bit can turn a baseline of 40 into a tiny one that's still in range, which hides fouling until the flow stops altogether. Of one save's 712 bits, about 20 hide a 30% decline if they flip, and about as many cause a false request. Adding one would change the saved format.
 
 ## Rules that must always hold
 1. Two cleaning requests are never raised within one hysteresis window of samples, even with a cleaning or a restart from the latest save between them.
@@ -17,6 +16,7 @@
 5. A baseline is finite and above zero. Once learned, it stays put until I acknowledge a cleaning, which starts a fresh one.
 6. The temperature lookup always falls within the table, and no sample can crash the controller.
 7. Handling a sample never allocates or frees memory.
+8. A save comes back exactly as it was. One with a byte changed, cut short or with bytes added never comes back, even as an older save. Saves from before the checksum are still restored.
 
 ## Other rules
 - A sample with a NaN or infinite reading is rejected too, as is one whose arithmetic overflows.

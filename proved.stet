@@ -3,6 +3,7 @@
 // monitor, so it covers a new one and whatever can be restored from bytes. The counts are i128s, so
 // that no setting can overflow them and escape a rule.
 
+import ./envelope
 import ./skidflow { Interval, Monitor, Outcome, Sample }
 
 pub type Event = sample(Sample) | cleaning | restart
@@ -28,23 +29,24 @@ pub fn restored(monitor: Monitor) -> Monitor? {
 }
 
 // A save never comes back with one byte changed, whether as a save of today's or as an older one.
-pub fn restored_with_a_byte_changed(monitor: Monitor, at: Int, byte: u8) -> Monitor? {
-  claim result is none
+pub fn a_changed_save_is_refused(monitor: Monitor, at: Int, byte: u8) -> Bool {
+  claim result
 
   var saved = monitor.save()
-  if not (0 <= at < saved.size) or saved[at] == byte { return none }
+  if not (0 <= at < saved.size) or saved[at] == byte { return true }
+  proof envelope.a_changed_byte_shows(saved, at, byte)
   saved[at] = byte
-  Monitor.restore(saved)
+  Monitor.restore(saved) is none
 }
 
 // Nor does it come back if it's cut short, or has bytes added at its end.
-pub fn restored_at_another_size(monitor: Monitor, other: [u8]) -> Monitor? {
-  claim result is none
+pub fn a_resized_save_is_refused(monitor: Monitor, other: [u8]) -> Bool {
+  claim result
 
   saved = monitor.save()
   is_cut = other.size < saved.size and saved.starts_with(other)
   is_extended = other.size > saved.size and other.starts_with(saved)
-  if is_cut or is_extended { Monitor.restore(other) } else { none }
+  if is_cut or is_extended { Monitor.restore(other) is none } else { true }
 }
 
 // A monitor that was saved partway through a window counts as that far from its last request.

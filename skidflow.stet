@@ -9,6 +9,7 @@ must not panic
 
 import bytes { Bytes }
 import ./baseline { Baseline }
+import ./envelope
 import ./normalizer { Normalizer }
 import ./sample
 import ./screened
@@ -44,9 +45,8 @@ pub type Monitor {
   pub readonly needs_cleaning: Bool,
 } where 0.0 <= least_baseline_flow < F64.infinity(), 0.0 < trip_fraction <= 1.0
 
-// A controller can save its monitor, so that after a restart it doesn't learn a baseline from
-// membranes that are already fouled.
-pub Monitor is Bytes
+// This isn't pub, so that nothing but `save` writes a monitor, and every save has a checksum.
+Monitor is Bytes
 
 // The membranes are taken to be clean, so the first samples become the baseline.
 pub fn Monitor.new(chosen: Settings) -> Monitor fails BadSetting {
@@ -170,18 +170,20 @@ pub fn Monitor.acknowledge_cleaning(edit self) {
   @needs_cleaning = false
 }
 
-// Returns bytes that hold the whole monitor, with its settings.
+// Returns the whole monitor, with its settings and a checksum. A controller that restores it after
+// a restart doesn't learn a baseline from membranes that are already fouled.
 pub fn Monitor.save(self) -> List<u8> {
   claim never panics
 
-  bytes.encode(self)
+  envelope.wrap(bytes.encode(self))
 }
 
-// Returns the monitor that was saved, or none if the bytes are damaged.
+// Returns the monitor that was saved, or none if the bytes are damaged. It also reads what earlier
+// releases saved, which has no checksum.
 pub fn Monitor.restore(saved: [u8]) -> Monitor? {
   claim never panics
 
-  bytes.try_decode<Monitor>(saved)
+  bytes.try_decode<Monitor>(try envelope.unwrap(saved))
 }
 
 // The normalized flow after the last cleaning, or none while that's being learned.

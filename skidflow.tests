@@ -127,12 +127,13 @@ test "a bad setting is named" {
 test "a restart keeps the baseline, the low run and the window" {
   var monitor = monitor_with_baseline()
   for n in 1..=10 {
-    monitor = bytes.try_decode<Monitor>(bytes.encode(monitor)) else panic("it doesn't read back")
+    monitor = Monitor.restore(monitor.save()) else panic("it doesn't read back")
     expect monitor.observe_flow(20.0)
       == if n == 3 or n == 10 { :cleaning_request(20.0) } else { :low(20.0) }
   }
 }
 
+// An older save has no checksum, so it relies on what these four check in a save's contents.
 test "a saved monitor that's cut short is refused" {
   saved = bytes.encode(monitor_with_baseline())
   for size in 0..saved.size { expect bytes.try_decode<Monitor>(saved[..size]) is none }
@@ -174,7 +175,7 @@ const saved_by_first_release = "851d05431e7e43ba75819ce2000000000000e83f01848f2b
 
 test "a monitor that the first release saved carries on where it stopped" {
   saved = codec.from_hex(saved_by_first_release) else panic("it isn't hex")
-  var monitor = bytes.try_decode<Monitor>(saved) else panic("it doesn't read back")
+  var monitor = Monitor.restore(saved) else panic("it doesn't read back")
   expect monitor.baseline_flow() == 40.0 and monitor.needs_cleaning
   for _ in 0..5 { expect monitor.observe_flow(20.0) == :low(20.0) }
   expect monitor.observe_flow(20.0) == :cleaning_request(20.0)

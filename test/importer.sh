@@ -18,10 +18,27 @@ sed -n '/^```stet$/,/^```$/p' "$package/README.md" | grep -v '^```' > src/main.s
 stet build src/main.stet --dev -o example
 test "$(./example)" = 'clean the membranes: flow is down to 34'
 
+# A controller can't write a save that has no checksum.
 cat > src/main.stet <<'END'
-import plant/skidflow { Interval, Monitor, Sample, Settings }
+import bytes
+import plant/skidflow { Monitor }
 
-fn handle(edit monitor: Monitor, edit interval: Interval, reading: Sample, is_cleaned: Bool) {
+pub fn unchecked(monitor: Monitor) -> List<u8> { bytes.encode(monitor) }
+fn main() {}
+END
+if stet check > refused.txt 2>&1; then exit 1; fi
+grep -q 'private to its module' refused.txt
+
+cat > src/main.stet <<'END'
+import plant/skidflow { Interval, Monitor, Sample, ScreenedInterval, Settings }
+
+fn handle(
+  edit monitor: Monitor,
+  edit interval: Interval,
+  edit screened: ScreenedInterval,
+  reading: Sample,
+  is_cleaned: Bool,
+) {
   claim never allocates
   claim never frees
   claim never panics
@@ -29,6 +46,8 @@ fn handle(edit monitor: Monitor, edit interval: Interval, reading: Sample, is_cl
   if is_cleaned { monitor.acknowledge_cleaning() }
   interval.add(reading)
   if interval.finish() is some(sample) { _ = monitor.observe(sample) }
+  screened.add(reading)
+  if screened.finish().sample is some(sample) { _ = monitor.observe(sample) }
 }
 
 fn main() {
@@ -41,6 +60,7 @@ fn main() {
     hysteresis_samples: 48,
   })
 
+  var screened = monitor.screened_interval()
   for arg in Env.args() {
     reading = Sample {
       feed_pressure: 12.0,
@@ -50,7 +70,7 @@ fn main() {
       celsius: 25.0,
     }
 
-    handle(edit monitor, edit interval, reading, arg.size == 0)
+    handle(edit monitor, edit interval, edit screened, reading, arg.size == 0)
   }
 
   Console.print("{monitor.needs_cleaning}")

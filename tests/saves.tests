@@ -1,7 +1,8 @@
 // A damaged save mustn't be restored, and a sound one must.
 
+import codec
 import skidflow { Monitor }
-import ../fixtures { brackish, running }
+import ../fixtures { brackish, gauged, running }
 
 fn after(flows: [F64]) -> Monitor {
   var monitor = Monitor.new(brackish)
@@ -9,8 +10,20 @@ fn after(flows: [F64]) -> Monitor {
   monitor
 }
 
+fn save_with_one_low() -> List<u8> { after([40.0, 40.0, 40.0, 40.0, 28.0]).save() }
+fn from_hex(hex: Str) -> List<u8> { codec.from_hex(hex) else panic("it isn't hex") }
+
+test "a restored monitor has its settings, baseline and low run" {
+  var monitor = Monitor.restore(save_with_one_low()) else panic("it doesn't read back")
+  expect monitor.observe(gauged(8.5, 7.0, 1.0, 19.0)) == :rejected(:below_least_driving_pressure)
+  expect monitor.observe(running(28.0)) == :cleaning_request(28.0)
+  monitor.acknowledge_cleaning()
+  for flow in [0.05, 40.0, 40.0, 40.0, 40.0] { _ = monitor.observe(running(flow)) }
+  expect monitor.baseline_flow() == 40.0
+}
+
 test "a save with any one byte changed to any other value is refused" {
-  saved = after([40.0, 40.0, 40.0, 40.0, 28.0]).save()
+  saved = save_with_one_low()
   for at in 0..saved.size {
     for change in 1..=255 {
       var damaged = copy saved
@@ -18,4 +31,55 @@ test "a save with any one byte changed to any other value is refused" {
       expect Monitor.restore(damaged) is none
     }
   }
+}
+
+test "a save that's cut short at either end is refused" {
+  saved = save_with_one_low()
+  for size in 0..saved.size {
+    expect Monitor.restore(saved.first_items(size)) is none
+    expect Monitor.restore(saved.last_items(size)) is none
+  }
+}
+
+test "a save with any byte added anywhere is refused" {
+  saved = save_with_one_low()
+  for at in 0..=saved.size {
+    for byte in 0..=255 {
+      var damaged = copy saved
+      damaged.insert(at, u8(byte))
+      expect Monitor.restore(damaged) is none
+    }
+  }
+}
+
+// It had the brackish settings, less the two leasts, and had seen flows of 40, 40, 40, 40, 28, 28.
+const older = "851d05431e7e43ba75819ce2cdccccccccccec3f01848f2bf0359038148802021830183083f63b8ab7"
+  + "d1c804e2000000000000444004830f752d8525a6e2000000000000f03fe20000000000000040e2000000000000"
+  + "2440"
+
+test "a save from before the checksum is restored, with both leasts at 0" {
+  var monitor = Monitor.restore(from_hex(older)) else panic("it doesn't read back")
+  expect monitor.baseline_flow() == 40.0 and monitor.needs_cleaning
+  expect monitor.observe(gauged(8.5, 7.0, 1.0, 19.0)) is :normal(_)
+  for _ in 0..2 { expect monitor.observe(running(28.0)) == :low(28.0) }
+  monitor.acknowledge_cleaning()
+  for _ in 0..4 { _ = monitor.observe(running(0.05)) }
+  expect monitor.baseline_flow() == 0.05
+}
+
+test "a save that's written partway over an older one is refused" {
+  (before, saved) = (from_hex(older), save_with_one_low())
+  for size in 1..before.size {
+    expect Monitor.restore(concat([saved[..size], before[size..]])) is none
+  }
+}
+
+// This is what save_with_one_low gave in the first release that had a checksum.
+const first_with_checksum = "534b46327d00000000000000861d05431e7e43ba75819c17f7e2cdccccccccccec3f"
+  + "00848f2bf03590381488010200183083f63b8ab7d1c804e20000000000004440048498480f752d8525a6e2000000"
+  + "0000001440e2000000000000f03fe20000000000000040e20000000000002440e200000000000024404405614f"
+
+test "the first saves that had a checksum are still restored" {
+  expect Monitor.restore(from_hex(first_with_checksum)) is some(monitor)
+    and monitor.save() == save_with_one_low()
 }

@@ -2,13 +2,15 @@
 // raw flow keeps rising and only the normalized flow shows the decline.
 
 import random
-import skidflow { Interval, Monitor, Sample, Settings }
+import skidflow { Monitor, Sample, Settings }
 
 // Pressures are in bar and flows in m³/h, and an interval is an hour.
 const settings = Settings {
   reference_pressure: 10.0,
   osmotic_pressure: 2.0,
+  least_driving_pressure: 5.0,
   baseline_samples: 24,
+  least_baseline_flow: 10.0,
   trip_fraction: 0.9,
   sustained_samples: 12,
   hysteresis_samples: 48,
@@ -26,17 +28,19 @@ fn read_sensors(day: Int, hour: Int, days_of_fouling: Int, edit noise: random.Rn
 }
 
 fn main() {
-  var monitor = Monitor.new(settings), interval = Interval.new(), noise = random.new(1)
-  var cleaned_on = 0, rejected = 0
+  var monitor = Monitor.new(settings), interval = monitor.screened_interval(), noise = random.new(1)
+  var cleaned_on = 0, left_out = 0
   for day in 0..180 {
     for hour in 0..24 {
       for _ in 0..60 {
         interval.add(read_sensors(day, hour, day - cleaned_on, edit noise))
       }
 
-      sample = interval.finish() else continue
+      average = interval.finish()
+      left_out += average.left_out
+      sample = average.sample else continue
       match monitor.observe(sample) {
-        :rejected(_) => rejected += 1
+        :rejected(reason) => Log.line("sample rejected: {reason}")
         :learning(_) | :normal(_) | :low(_) => {}
         :cleaning_request(flow) => report_request(day, sample.permeate_flow, flow)
       }
@@ -50,7 +54,7 @@ fn main() {
     }
   }
 
-  Console.print("{rejected} samples were rejected while the skid was stopped")
+  Console.print("{left_out} readings were left out while the skid was stopped")
 }
 
 fn report_request(day: Int, raw: F64, normalized: F64) {

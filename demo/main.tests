@@ -9,5 +9,5 @@ test "the demo asks for a cleaning about every seven weeks" {
   expect printed.starts_with("day 44: cleaning requested (raw flow 24.6, normalized 37.0)\n")
   cleanings = printed.lines().filter(line => line.ends_with("cleaned"))
   expect cleanings.join(", ") == "day 48: cleaned, day 97: cleaned, day 153: cleaned"
-  expect printed.ends_with("180 samples were rejected while the skid was stopped\n")
+  expect printed.ends_with("10800 readings were left out while the skid was stopped\n")
 }

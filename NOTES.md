@@ -1,12 +1,7 @@
 # Notes
 
 ## Open questions about the spec
-- **Should a skid that passes no water after a cleaning raise a request?** It doesn't. With no flow there's no baseline, so it stays `:learning` for good.
-- **Which temperature table?** None is given. This one runs from 0.0 to 45.0 °C and follows the usual curve for polyamide membranes, `exp(k × (1/(273 + T) − 1/298))`, where k is 3020 up to 25 °C and 2640 above. Check it against the membrane's data sheet.
-- **What is net driving pressure?** A sample has no salinity, so it's the mean of the feed and concentrate pressures, less the permeate pressure, less a fixed osmotic pressure from the settings (0 unless it's set).
-- **How is a baseline taken?** It's the mean normalized flow of a configured number of samples, the first after start-up or a cleaning acknowledgement.
-- **Does a rejected sample break a run of low ones, or use up the hysteresis window?** It does neither, so a flaky sensor can't hide a decline or hasten a request.
-- **Is a request repeated if nobody cleans?** Yes, after each hysteresis window, for as long as the decline lasts.
+- **Does any controller keep a `Monitor` inside a saved record of its own?** `bytes.encode` no longer takes a monitor, since that would write a save with no checksum, and `Monitor.restore` only reads a monitor that was saved by itself. Such a record would need converting.
 
 ## Rules that must always hold
 1. Two cleaning requests are never raised within one hysteresis window of samples, even with a cleaning or a restart from the latest save between them.
@@ -19,6 +14,12 @@
 8. A save comes back exactly as it was. One with a byte changed, cut short or with bytes added never comes back, even as an older save. Saves from before the checksum are still restored.
 
 ## Other rules
+- The temperature table runs from 0.0 to 45.0 °C and follows the usual curve for polyamide membranes, `exp(k × (1/(273 + T) − 1/298))`, where k is 3020 up to 25 °C and 2640 above.
+- Net driving pressure is the mean of the feed and concentrate pressures, less the permeate pressure, less a fixed osmotic pressure from the settings (0 unless it's set).
+- A baseline is the mean normalized flow of a configured number of samples, the first after start-up or a cleaning acknowledgement.
+- A rejected sample neither breaks a run of low ones nor uses up the hysteresis window, so a flaky sensor can't hide a decline or hasten a request.
+- If nobody cleans, a request is repeated after each hysteresis window, for as long as the decline lasts.
+- A skid that passes no water after a cleaning raises no request. It has no baseline, so it stays `:learning`.
 - A sample with a NaN or infinite reading is rejected too, as is one whose arithmetic overflows.
 - A net driving pressure counts as zero if it's no more than a millionth of the sample's largest pressure, or of the reference pressure (taken as 100,000 at most). Rounding can leave that much where pressures cancel.
 - Exactly the least driving pressure is accepted. They're compared in F64s, so a tie in decimals can round either way.
@@ -26,7 +27,7 @@
 - A temperature is tested against the table's ends before it's rounded, so 45.01 °C is rejected. One that's halfway between two tenths rounds up.
 - A flow is compared with the fraction times the baseline in F64s, and isn't low if they're equal. A tie in decimals can round either way, so 11.7 is below 0.9 of 13.
 - A flow of zero or less, with driving pressure behind it, is low, but is left out of a baseline that's being learned.
-- A sample whose measured flow is below the least for a baseline is accepted, but left out of it. Exactly the least is learned. Once there's a baseline, that setting plays no part.
+- A sample whose measured flow is below the least for a baseline is accepted, but left out of it. Exactly the least is learned, though an interval's mean of such flows can round to just below it. Once there's a baseline, that setting plays no part.
 - No request is raised while a baseline is being learned, though those samples use up the hysteresis window.
 - A cleaning may be acknowledged without a request. It ends any run of low samples.
 - A saved monitor includes its settings, so new settings need a new monitor and a new baseline.

@@ -7,17 +7,23 @@ Add it to your program with `stet add DIR plant/skidflow`, where DIR is this fol
 ```stet
 import plant/skidflow { Monitor, Sample, Settings }
 
+type DamagedSave {}
+
 fn main() {
   var monitor = Monitor.new(Settings {
     reference_pressure: 10.0,  // Normalize to this net driving pressure, at 25 °C.
+    least_driving_pressure: 5.0,
     baseline_samples: 1,
+    least_baseline_flow: 10.0,
     trip_fraction: 0.9,
     sustained_samples: 2,
     hysteresis_samples: 48,
   })
 
+  var interval = monitor.screened_interval()
+  var saved = monitor.save()  // This stands in for storage that survives a restart.
   for permeate_flow in [40.0, 39.0, 35.0, 34.0] {
-    sample = Sample {
+    reading = Sample {
       feed_pressure: 12.0,
       concentrate_pressure: 10.0,
       permeate_pressure: 1.0,
@@ -25,14 +31,26 @@ fn main() {
       celsius: 25.0,
     }
 
-    match monitor.observe(sample) {
+    for _ in 0..59 { interval.add(reading) }
+    interval.add(Sample { ..reading, celsius: 850.0 })  // This one is left out.
+    average = interval.finish()
+    if average.left_out > 0 { Log.line("readings left out: {average.left_out}") }
+    sample = average.sample else continue
+
+    outcome = monitor.observe(sample)
+    saved = monitor.save()
+    match outcome {
       :cleaning_request(flow) => Console.print("clean the membranes: flow is down to {flow}")
       :rejected(reason) => Log.line("sample rejected: {reason}")
       :learning(_) | :normal(_) | :low(_) => {}
     }
   }
 
+  // After a restart, carry on from the save.
+  monitor = Monitor.restore(saved) else fail DamagedSave {}
+
   monitor.acknowledge_cleaning()  // Call this once an operator has cleaned them.
+  saved = monitor.save()
 }
 ```
 
@@ -45,39 +63,52 @@ This prints `clean the membranes: flow is down to 34`. For a simulated skid over
 | `monitor.acknowledge_cleaning()` | Clears `needs_cleaning` and starts a fresh baseline. |
 | `monitor.needs_cleaning` | Is true from a request until the next acknowledgement. |
 | `monitor.baseline_flow()` | Returns the baseline, or none while it's being learned. |
-| `Interval.new()`, `add(reading)`, `finish()` | Averages an interval's readings into one `Sample`, field by field. |
-| `bytes.encode(monitor)`, `bytes.try_decode<Monitor>(saved)` | Saves and restores a monitor. Do this across a restart, or a new monitor will take fouled membranes for clean ones. Saving uses the heap. |
+| `monitor.screened_interval()`, `add(reading)`, `finish()` | Averages the readings that this monitor would accept, field by field. `finish` returns their `sample`, which is none if none was kept, and how many were `left_out`. Make a new one for a monitor with other settings. |
+| `Interval.new()`, `add(reading)`, `finish()` | Averages whatever it's given, so a stop or a faulty reading can spoil its `Sample`. |
+| `monitor.save()`, `Monitor.restore(saved)` | Saves a monitor with a checksum, and restores it. Do this across a restart, or a new monitor will take fouled membranes for clean ones. Saving uses the heap. |
 
-Only pass on readings that were taken while the skid was producing, and leave out those of a stop, a start or a flush, and of a sensor that's known to be faulty. A gauge that's slightly off gives a stopped skid some driving pressure, and an `Interval` averages whatever it's given. Either can raise a false request, or spoil the baseline until the next cleaning.
+## Choosing the two leasts
+Each is 0 unless it's set, which lets a stop, a start or a shut valve fool the monitor.
+- **`least_driving_pressure`** rejects the samples of a skid that's stopping or starting. Set it above what the gauges show then, and well below the lowest net driving pressure that the skid produces at. Half of the usual one is a fair start.
+- **`least_baseline_flow`** keeps a shut valve's trickle out of a baseline. It's compared with the measured flow, so set it above any trickle, and well below what clean membranes pass in the coldest water at the lowest pressure. Once there's a baseline, it plays no part.
 
-Save after each acknowledgement, and after each sample before you act on its outcome. An older save has forgotten what came after it, and so could repeat a request within the window. The bytes have no checksum, so keep them in storage that has one. If `try_decode` returns none, tell an operator, since a new monitor is only right for clean membranes.
+**A least that's set too high leaves the monitor blind.** It then rejects every sample, or never learns a baseline, and raises no request. So tell an operator if readings keep being left out while the skid runs, which is also how a failed sensor shows, or if `baseline_flow()` stays none.
 
-Use one unit for all pressures, and any unit for flow. The temperature table runs from 0.0 to 45.0 °C.
+**A valve that's shut under driving pressure for part of an interval still lowers its mean,** since low flow alone never leaves a reading out. That can spoil a baseline or count as low, so don't add readings while you know that the valve is shut. The same goes for a faulty sensor whose readings look possible.
+
+## Saving
+Save after each acknowledgement, and after each sample before you act on its outcome. An earlier save has forgotten what came after it, and so could repeat a request within the window. If `restore` returns none, tell an operator, since a new monitor is only right for clean membranes.
+
+`save` and `restore` take the place of `bytes.encode` and `bytes.try_decode`, which no longer take a `Monitor`. `restore` reads what earlier releases saved, with both leasts at 0. To set them, start a new monitor at the next cleaning. An earlier release can't read a new save.
+
+## Normalizing
+Use one unit for all pressures, and any unit for flow. The temperature table runs from 0.0 to 45.0 °C, and follows the usual curve for polyamide membranes, which NOTES.md gives. **Check it against your membrane's data sheet.**
 
     net driving pressure = (feed + concentrate) / 2 − permeate − osmotic_pressure
     normalized flow      = flow × table[celsius] / table[reference_celsius]
                                 × reference_pressure / net driving pressure
 
 ## What's proved
-These hold for any settings, for a new monitor or a restored one, and over any history of samples, cleanings and restarts. Once there's a baseline, a sample is low if its normalized flow is below the fraction of it, or is zero or less. Until then no sample is low, so a skid that passes no water after a cleaning raises no request.
+These hold for any settings, for a new monitor or a restored one, and over any history of samples, cleanings and restarts. Once there's a baseline, a sample is low if its normalized flow is below the fraction of it, or is zero or less. Until then no sample is low, so a skid that passes less than the least flow for a baseline, or no water, after a cleaning raises no request.
 - At least `hysteresis_samples` accepted samples lie between two requests.
-- A request is raised exactly when the last `sustained_samples` accepted samples since a cleaning were all low, and there was no request in the last window. So a decline that lasts for that count and a window always leaves `needs_cleaning` set. That includes a skid that has driving pressure and stops passing water.
+- A request is raised exactly when the last `sustained_samples` accepted samples since a cleaning were all low, and there was no request in the last window. So a decline that lasts for that count and a window always leaves `needs_cleaning` set. That includes a skid that has enough driving pressure and passes a trickle or nothing, whatever the least flow for a baseline is.
 - `needs_cleaning` is true from a request until the next acknowledgement, and at no other time.
-- A sample is rejected if its net driving pressure is zero or less or its temperature is outside the table, and a rejected sample changes nothing. Any other is accepted, unless its net driving pressure is too small to tell from rounding (a millionth or less of one of its pressures or the reference pressure, or under 10⁻¹²), or its flow or any pressure, including those in the settings, is beyond ±10¹².
+- A sample is rejected if its net driving pressure is zero or less or is below the least, or its temperature is outside the table, and a rejected sample changes nothing. Any other is accepted, unless its net driving pressure is too small to tell from rounding (a millionth or less of one of its pressures or the reference pressure, or under 10⁻¹²), or its flow or any pressure, including those in the settings, is beyond ±10¹².
 - Pressures that cancel on the gauges, such as 0.4, 0.2 and 0.3, are rejected however they round. That's for pressures up to 10⁷ that are within 10⁻⁸ of what the gauges show, and a reference pressure of at least 0.1.
 - The flow in an outcome is finite, and is the formula above, worked out in F64s for that sample. It equals the raw flow at the reference conditions, and less raw flow at the same conditions never makes it greater. The outcome is `:learning` while there's no baseline, and after that `:normal` exactly when the sample isn't low.
-- There's a baseline as soon as `baseline_samples` accepted samples have had a normalized flow above zero. It's finite, above zero, and between the least and the greatest of those flows. No sample changes it after that, and an acknowledgement discards it.
+- There's a baseline as soon as `baseline_samples` accepted samples have had a normalized flow above zero and a measured flow of at least `least_baseline_flow`. It's finite, above zero, and between the least and the greatest of their normalized flows. No sample changes it after that, and an acknowledgement discards it.
 - The lookup's index is within the table, and the factor is that of the nearest tenth of a degree. Within 10⁻⁷ °C of halfway, the proof allows either neighbor. Warmer rows have smaller factors.
-- A saved monitor always reads back exactly as it was.
+- A save always comes back exactly as it was. It never comes back with one byte changed, cut short or with bytes added at its end, even as an earlier release's save.
 - An `Interval`'s mean is the sum of its readings over their count, field by field. The count stops at 2⁶³ − 1.
-- No call of a `Monitor` or an `Interval` panics. `observe`, `add` and `finish` always end, and neither they nor an acknowledgement ever allocate or free.
+- A screened interval leaves out and counts exactly the readings that its monitor rejects, and they have no effect on its sample. That's an `Interval`'s mean of the rest, except that it has the last one's pressures if the mean's driving pressure is below the least. So it never has too little.
+- No call of a `Monitor` or of either kind of interval panics. `observe`, `add` and `finish` always end, and neither they nor an acknowledgement ever allocate or free.
 
 ## Where the proofs stop
 - A restart in a history restores the very latest state. For a monitor that's restored from other bytes, the rules run from what those bytes say about its settings, baseline, low run and window.
 - The no-heap claims are checked for a native build of this package, and of the program in test/importer.sh. To check your own build, put `claim never allocates` and `claim never frees` on your function that calls it. They aren't checked for JavaScript.
 
 ## What's checked at run time
-Restoring refuses bytes that are cut short or hold a value that's out of range, such as a baseline that isn't finite and above zero. Damage that leaves each value in range isn't noticed, and can hide fouling or raise false requests.
+Restoring tests a save's size and CRC-32, which catch nearly all wider damage too, but not a forgery. It also refuses a value that's out of range, such as a baseline that isn't finite and above zero. An earlier release's save has no checksum, so damage that leaves its values in range isn't noticed, and can hide fouling or raise false requests.
 
 ## What's only tested
 - That the table follows the membrane makers' curve. Each row is compared with a second formula, and four with published factors that were written from memory.
@@ -85,4 +116,5 @@ Restoring refuses bytes that are cut short or hold a value that's out of range, 
 - That pressures which cancel are still rejected after they've been F32s, or been averaged by an `Interval`.
 - That a temperature halfway between two tenths rounds up.
 - Which reason is given for a rejected sample or a refused setting.
-- That a monitor saved by the first release is still restored.
+- That a save is refused if it's lost its start, or has a byte added before its end.
+- That a monitor saved by an earlier release is still restored, with both leasts at 0.

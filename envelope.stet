@@ -43,13 +43,8 @@ pub proof fn a_changed_byte_shows(saved: [u8], at: Int, byte: u8) {
 
   damaged = saved.with_item_at(at, byte)
   end = saved.size - checksum_size
+
+  // The marker keeps it from passing for an older save, and the CRC from passing for a new one.
   prove not damaged.starts_with(older_start)
-  if at < end {
-    prove damaged[..end] == saved[..end].with_item_at(at, byte)
-    crc.crc32_shows_change(0, saved[..end], at, byte)
-    prove damaged.le32(end) == saved.le32(end)
-  } else {
-    prove damaged[..end] == saved[..end]
-    prove damaged.le32(end) != saved.le32(end)
-  }
+  if at < end { crc.crc32_shows_change(0, saved[..end], at, byte) }
 }

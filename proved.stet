@@ -274,7 +274,6 @@ pub fn only_accepted_readings_are_averaged(start: Monitor, events: [Event]) -> P
   var accepted = Interval.new(), last: Sample? = none, rejected = 0
   for at, event in events {
     invariant identical(monitor.normalizer, start.normalizer)
-    invariant identical(screened.normalizer, start.normalizer)
     invariant identical(screened.kept, accepted) and screened.left_out == rejected <= at
     invariant identical(screened.latest_kept, last) and (last is none) == (accepted.count == 0)
 

@@ -1,22 +1,24 @@
 # Notes
 
 ## Open questions about the spec
-- **Does any controller keep a `Monitor` inside a saved record of its own?** `bytes.encode` no longer takes a monitor, since that would write a save with no checksum, and `Monitor.restore` only reads a monitor that was saved by itself. Such a record would need converting.
+- **Should a controller be able to set the two fractions on a restored monitor?** An earlier release's save comes back with both at 0, and settings never change. So that monitor makes reports, but never calls a cleaning poor or advises replacement. For now it takes a new monitor at the next cleaning, with the original entered.
 
 ## Rules that must always hold
-1. Two cleaning requests are never raised within one hysteresis window of samples, even with a cleaning or a restart from the latest save between them.
+1. Two cleaning requests are never raised within one hysteresis window of samples, even with a cleaning, a replacement or a restart from the latest save between them.
 2. A sample whose net driving pressure is zero or less, or below the least that I set, or whose temperature is outside the table, is rejected and never affects a baseline or a request, whether it comes alone or through a `ScreenedInterval`.
-3. I'm only asked to clean after normalized flow has stayed below the configured fraction of baseline for the sustained count, and the request stands until I acknowledge a cleaning.
+3. I'm only asked to clean after normalized flow has stayed below the configured fraction of baseline for the sustained count, and the request stands until I acknowledge a cleaning or a replacement. Neither advice nor a poor cleaning raises a request or holds one back.
 4. Once there's a baseline, a decline that lasts is never missed while the skid has enough driving pressure, however little water it passes.
-5. A baseline is finite and above zero. Once learned, it stays put until I acknowledge a cleaning, which starts a fresh one.
+5. A baseline is finite and above zero. Once learned, it stays put until I acknowledge a cleaning or a replacement, which starts a fresh one.
 6. The temperature lookup always falls within the table, and no sample can crash the controller.
-7. Handling a sample never allocates or frees memory.
-8. A save comes back exactly as it was. One with a byte changed, cut short or with bytes added never comes back, even as an older save. Saves from before the checksum are still restored.
+7. Handling a sample never allocates or frees memory. Nor does an acknowledgement, entering an original, or reading the original, a report or the advice.
+8. A save comes back exactly as it was. One with a byte changed, cut short or with bytes added never comes back, even as an older save. Saves from every earlier release are still restored.
+9. Replacement is advised exactly when the last two reports since a replacement are both below the replacement fraction of the original now held.
+10. Once there's an original, only entering another or acknowledging a replacement changes it.
 
 ## Other rules
 - The temperature table runs from 0.0 to 45.0 °C and follows the usual curve for polyamide membranes, `exp(k × (1/(273 + T) − 1/298))`, where k is 3020 up to 25 °C and 2640 above.
 - Net driving pressure is the mean of the feed and concentrate pressures, less the permeate pressure, less a fixed osmotic pressure from the settings (0 unless it's set).
-- A baseline is the mean normalized flow of a configured number of samples, the first after start-up or a cleaning acknowledgement.
+- A baseline is the mean normalized flow of a configured number of samples, the first after start-up or an acknowledgement.
 - A rejected sample neither breaks a run of low ones nor uses up the hysteresis window, so a flaky sensor can't hide a decline or hasten a request.
 - If nobody cleans, a request is repeated after each hysteresis window, for as long as the decline lasts.
 - A skid that passes no water after a cleaning raises no request. It has no baseline, so it stays `:learning`.
@@ -31,3 +33,12 @@
 - No request is raised while a baseline is being learned, though those samples use up the hysteresis window.
 - A cleaning may be acknowledged without a request. It ends any run of low samples.
 - A saved monitor includes its settings, so new settings need a new monitor and a new baseline.
+- The recovery and replacement fractions are each 0 unless set, and are refused by name unless they're from 0 to 1. A baseline is compared with the fraction times the mark or the original, as a flow is with the trip fraction, and not by way of its share.
+- The first baseline that's completed after a new monitor or a replacement gets no report. It's the first mark, and is the original too unless one has been entered.
+- An original can be entered at any time, in place of any that's held. It changes the shares and the advice, but no mark. One that isn't finite and above zero is refused, and changes nothing.
+- Each later baseline makes one report once it's complete, however many cleanings were acknowledged on the way. Reports are numbered from 1, and the latest eight are kept.
+- A cleaning is poor if its baseline is below the recovery fraction of its mark. Its baseline becomes the next mark, unless it's the first that's poor against that mark, which then stays for one more try.
+- A report's run is how many accepted samples were compared with the baseline before it, so `:learning` samples don't count.
+- A run and a report's number stop at 2⁶³ − 1. A share is infinite if the original is so tiny that the division overflows.
+- A replacement may be acknowledged without advice. It does all that acknowledging a cleaning does, and forgets the original, even an entered one, the mark and the reports, whose numbers start again.
+- An earlier release's save is restored with both fractions at 0 and no reports. Its baseline, or else the next that's completed, counts as the first, and its run is counted from the restore.

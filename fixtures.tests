@@ -30,6 +30,9 @@ pub const brackish = Settings {
   hysteresis_samples: 48,
 }
 
+// The same skid, for tests that take it through many cleanings.
+pub const wearing = Settings { ..brackish, baseline_samples: 2 }
+
 pub fn gauged(feed: F64, concentrate: F64, permeate: F64, flow: F64) -> Sample {
   Sample {
     feed_pressure: feed,

@@ -15,6 +15,7 @@ import ./sample
 import ./screened
 import ./settings
 import ./trip { Trip }
+import ./wear { Flow, Wear }
 
 pub type Sample = sample.Sample
 pub type Interval = sample.Interval
@@ -23,6 +24,13 @@ pub type Average = screened.Average
 pub type Settings = settings.Settings
 pub type BadSetting = settings.BadSetting
 pub type Rejection = normalizer.Rejection
+
+// An original flow was entered that isn't finite and above zero.
+pub type BadOriginal {}
+
+pub BadOriginal is Shown {
+  fn text(self) -> Text { "the original flow has to be finite and above 0" }
+}
 
 // What came of a sample. Each F64 is its normalized flow.
 pub type Outcome =
@@ -37,16 +45,48 @@ pub type Monitor {
   // The rules in proved.stet read these.
   internal readonly normalizer: Normalizer,
   internal readonly baseline: Baseline,
-  internal readonly least_baseline_flow: F64 = 0.0,  // Older saves don't have it.
+  internal readonly least_baseline_flow: F64,
   internal readonly trip_fraction: F64,
   internal readonly trip: Trip,
+  internal readonly wear: Wear,
 
   // True from a cleaning request until the next acknowledgement.
   pub readonly needs_cleaning: Bool,
 } where 0.0 <= least_baseline_flow < F64.infinity(), 0.0 < trip_fraction <= 1.0
 
 // This isn't pub, so that nothing but `save` writes a monitor, and every save has a checksum.
-Monitor is Bytes
+Monitor is Bytes {
+  is_saved = true
+  version = 2
+
+  // An earlier release only knew its latest baseline, so that has to count as the first.
+  fn upgrade(take old: MonitorV1) -> Monitor {
+    var membranes = Wear.new()
+    if old.baseline.flow() is some(first) { membranes.add_baseline(first) }
+
+    Monitor {
+      normalizer: old.normalizer,
+      baseline: old.baseline,
+      least_baseline_flow: old.least_baseline_flow,
+      trip_fraction: old.trip_fraction,
+      trip: old.trip,
+      wear: membranes,
+      needs_cleaning: old.needs_cleaning,
+    }
+  }
+}
+
+// A monitor as the releases before reports saved it.
+type MonitorV1 {
+  normalizer: Normalizer,
+  baseline: Baseline,
+  least_baseline_flow: F64 = 0.0,  // Saves from before the checksum don't have it.
+  trip_fraction: F64,
+  trip: Trip,
+  needs_cleaning: Bool,
+} where 0.0 <= least_baseline_flow < F64.infinity(), 0.0 < trip_fraction <= 1.0
+
+MonitorV1 is Bytes
 
 // The membranes are taken to be clean, so the first samples become the baseline.
 pub fn Monitor.new(chosen: Settings) -> Monitor fails BadSetting {
@@ -93,6 +133,7 @@ pub fn Monitor.new(chosen: Settings) -> Monitor fails BadSetting {
     least_baseline_flow: chosen.least_baseline_flow,
     trip_fraction: chosen.trip_fraction,
     trip: Trip.new(chosen.sustained_samples, chosen.hysteresis_samples),
+    wear: Wear.new(),
     needs_cleaning: false,
   }
 }
@@ -135,6 +176,7 @@ pub fn Monitor.observe(edit self, reading: Sample) -> Outcome {
   clean_flow = @baseline_flow() else {
     // A shut valve can still pass a trickle, which would drag the baseline down and hide fouling.
     if reading.permeate_flow >= @least_baseline_flow { @baseline.learn(flow) }
+    if @baseline_flow() is some(completed) { @wear.add_baseline(completed) }
     _ = @trip.count(is_low: false)  // The hysteresis window runs on while a baseline is learned.
     return :learning(flow)
   }
@@ -179,7 +221,7 @@ pub fn Monitor.save(self) -> List<u8> {
 }
 
 // Returns the monitor that was saved, or none if the bytes are damaged. It also reads what earlier
-// releases saved, which has no checksum.
+// releases saved, with or without a checksum.
 pub fn Monitor.restore(saved: [u8]) -> Monitor? {
   claim never panics
 
@@ -192,4 +234,24 @@ pub fn Monitor.baseline_flow(self) -> F64? {
   claim if result is some(flow) { 0.0 < flow < F64.infinity() }
 
   @baseline.flow()
+}
+
+// The normalized flow of the membranes when they were new. It's their first baseline, unless
+// another has been entered, and is none until there's one or the other.
+pub fn Monitor.original_flow(self) -> F64? {
+  claim never allocates
+  claim never frees
+  claim never panics
+
+  @wear.original
+}
+
+// Takes the original flow from commissioning records, in place of any that's held. It has to be
+// normalized to this monitor's reference pressure and temperature.
+pub fn Monitor.enter_original_flow(edit self, flow: F64) fails BadOriginal {
+  claim never allocates
+  claim never frees
+  claim never panics
+
+  @wear.enter_original(Flow.of(flow) else fail BadOriginal {})
 }

@@ -133,14 +133,29 @@ test "a restart keeps the baseline, the low run and the window" {
   }
 }
 
+// Returns a save's contents as an earlier release wrote them, or as this one does.
+fn contents(monitor: Monitor, is_older: Bool) -> List<u8> {
+  if not is_older { return bytes.encode(monitor) }
+  Monitor { normalizer, baseline, least_baseline_flow, trip_fraction, trip, needs_cleaning, .. } =
+    monitor
+  bytes.encode(MonitorV1 {
+    normalizer,
+    baseline,
+    least_baseline_flow,
+    trip_fraction,
+    trip,
+    needs_cleaning,
+  })
+}
+
 // An older save has no checksum, so it relies on what these four check in a save's contents.
 test "a saved monitor that's cut short is refused" {
-  saved = bytes.encode(monitor_with_baseline())
+  saved = contents(monitor_with_baseline(), is_older: each(true, false))
   for size in 0..saved.size { expect bytes.try_decode<Monitor>(saved[..size]) is none }
 }
 
 test "a saved monitor whose trip fraction is out of range is refused" {
-  saved = bytes.encode(monitor_with_baseline())
+  saved = contents(monitor_with_baseline(), is_older: each(true, false))
   damaged = saved.replace(F64(0.75).bits().le_bytes(), F64(75.0).bits().le_bytes())
   expect damaged != saved and bytes.try_decode<Monitor>(damaged) is none
 }
@@ -148,14 +163,14 @@ test "a saved monitor whose trip fraction is out of range is refused" {
 test "a saved monitor whose baseline isn't finite and above zero is refused" {
   var half_learned = Monitor.new(usual)
   _ = half_learned.observe_flow(40.0)
-  saved = bytes.encode(each(monitor_with_baseline(), half_learned))
+  saved = contents(each(monitor_with_baseline(), half_learned), is_older: each(true, false))
   bad = each(-40.0, 0.0, -0.0, F64.nan(), F64.infinity(), -F64.infinity())
   damaged = saved.replace(F64(40.0).bits().le_bytes(), bad.bits().le_bytes())
   expect damaged != saved and bytes.try_decode<Monitor>(damaged) is none
 }
 
 test "whichever saved bit flips, the monitor is refused or still notices a skid with no flow" {
-  saved = bytes.encode(monitor_with_baseline())
+  saved = contents(monitor_with_baseline(), is_older: each(true, false))
   for bit in 0..saved.size * 8 {
     var damaged = copy saved
     damaged[bit / 8] ^= 1 << (bit % 8)
@@ -177,6 +192,7 @@ test "a monitor that the first release saved carries on where it stopped" {
   saved = codec.from_hex(saved_by_first_release) else panic("it isn't hex")
   var monitor = Monitor.restore(saved) else panic("it doesn't read back")
   expect monitor.baseline_flow() == 40.0 and monitor.needs_cleaning
+  expect monitor.original_flow() == 40.0
   for _ in 0..5 { expect monitor.observe_flow(20.0) == :low(20.0) }
   expect monitor.observe_flow(20.0) == :cleaning_request(20.0)
 }

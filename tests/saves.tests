@@ -83,3 +83,25 @@ test "the first saves that had a checksum are still restored" {
   expect Monitor.restore(from_hex(first_with_checksum)) is some(monitor)
     and monitor.save() == save_with_one_low()
 }
+
+// The release before reports wrote these two, with the wearing settings less their fractions. This
+// one had learned 40, been cleaned to 34, and seen three flows of 34.
+const cleaned_to_34 = "534b46327d00000000000000861d05431e7e43ba75819c17f7e2cdccccccccccec3f00"
+  + "848f2bf03590381488000200183083f63b8ab7d1c802e20000000000004140028498480f752d8525a6e2000000"
+  + "0000001440e2000000000000f03fe20000000000000040e20000000000002440e200000000000024401c89198c"
+
+// This one had learned 40, been cleaned, and seen one flow of 34.
+const half_learned = "534b46327d00000000000000861d05431e7e43ba75819c17f7e2cdccccccccccec3f00"
+  + "848f2bf03590381488000200183083f63b8ab7d1c802e20000000000004140018498480f752d8525a6e2000000"
+  + "0000001440e2000000000000f03fe20000000000000040e20000000000002440e200000000000024402c5c1dea"
+
+test "a save from before reports has its baseline as its original" {
+  var monitor = Monitor.restore(from_hex(cleaned_to_34)) else panic("it doesn't read back")
+  expect monitor.original_flow() == 34.0
+}
+
+test "if such a save has no baseline, the next that's completed is the first" {
+  var monitor = Monitor.restore(from_hex(half_learned)) else panic("it doesn't read back")
+  expect monitor.original_flow() is none
+  expect monitor.observe(running(36.0)) == :learning(36.0) and monitor.original_flow() == 35.0
+}

@@ -1,0 +1,23 @@
+// What an operator and a skid do to a monitor that has the `wearing` settings.
+
+import skidflow { Monitor }
+import ../fixtures { running, wearing }
+
+pub fn learn(edit monitor: Monitor, flow: F64) {
+  for _ in 0..2 { expect monitor.observe(running(flow)) == :learning(flow) }
+}
+
+pub fn clean_to(edit monitor: Monitor, baselines: [F64]) {
+  for baseline in baselines {
+    monitor.acknowledge_cleaning()
+    learn(edit monitor, baseline)
+  }
+}
+
+// Returns a new monitor that has learned the first of these, and been cleaned to each of the rest.
+pub fn after_baselines(baselines: [F64]) -> Monitor {
+  var monitor = Monitor.new(wearing)
+  learn(edit monitor, baselines[0])
+  clean_to(edit monitor, baselines[1..])
+  monitor
+}

@@ -1,7 +1,7 @@
 // Tells the controller of a reverse-osmosis skid when its membranes need cleaning.
 //
 // Make a Monitor, pass one Sample to `observe` in each interval, and call `acknowledge_cleaning`
-// when an operator has cleaned the membranes.
+// when an operator has cleaned the membranes, or `acknowledge_replacement` when they're new.
 
 pub module
 
@@ -210,6 +210,17 @@ pub fn Monitor.acknowledge_cleaning(edit self) {
   @baseline = Baseline.new(@baseline.needed)
   @trip.forget_low_run()
   @needs_cleaning = false
+}
+
+// Starts again with new membranes. It does all that acknowledging a cleaning does, and forgets what
+// was known of the old ones.
+pub fn Monitor.acknowledge_replacement(edit self) {
+  claim never allocates
+  claim never frees
+  claim never panics
+
+  @acknowledge_cleaning()
+  @wear = Wear.new()
 }
 
 // Returns the whole monitor, with its settings and a checksum. A controller that restores it after

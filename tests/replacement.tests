@@ -1,0 +1,33 @@
+// New membranes start afresh, but for the hysteresis window.
+
+import skidflow { Monitor, Settings }
+import ../fixtures { running, wearing }
+import ./steps { after_baselines, learn }
+
+test "a replacement forgets the original, even an entered one" {
+  var monitor = after_baselines([40.0])
+  if each(true, false) { monitor.enter_original_flow(50.0) }
+  monitor.acknowledge_replacement()
+  expect monitor.original_flow() is none and monitor.baseline_flow() is none
+  learn(edit monitor, 44.0)
+  expect monitor.original_flow() == 44.0
+}
+
+test "a replacement forgets a baseline that's half learned" {
+  var monitor = Monitor.new(wearing)
+  _ = monitor.observe(running(20.0))
+  monitor.acknowledge_replacement()
+  learn(edit monitor, 44.0)
+  expect monitor.original_flow() == 44.0
+}
+
+test "a replacement clears a request, but doesn't end the window" {
+  var monitor = Monitor.new(Settings { ..wearing, hysteresis_samples: 5 })
+  for flow in [40.0, 40.0, 20.0, 20.0] { _ = monitor.observe(running(flow)) }
+  expect monitor.needs_cleaning
+  monitor.acknowledge_replacement()
+  expect not monitor.needs_cleaning
+  learn(edit monitor, 44.0)
+  for _ in 0..3 { expect monitor.observe(running(30.0)) == :low(30.0) }
+  expect monitor.observe(running(30.0)) == :cleaning_request(30.0)
+}

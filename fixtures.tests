@@ -31,7 +31,7 @@ pub const brackish = Settings {
 }
 
 // The same skid, for tests that take it through many cleanings.
-pub const wearing = Settings { ..brackish, baseline_samples: 2 }
+pub const wearing = Settings { ..brackish, baseline_samples: 2, recovery_fraction: 0.95 }
 
 pub fn gauged(feed: F64, concentrate: F64, permeate: F64, flow: F64) -> Sample {
   Sample {

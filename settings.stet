@@ -28,6 +28,9 @@ pub data Settings {
 
   // At least this many accepted samples lie between one request and the next.
   hysteresis_samples: Int,
+
+  // A cleaning is poor if its baseline is below this fraction of its mark, such as 0.95.
+  recovery_fraction: F64 = 0.0,
 }
 
 // Each case is named after the field that's wrong.
@@ -41,6 +44,7 @@ pub table BadSetting     | requirement: Str {
   hysteresis_samples     | "at least 0"
   least_driving_pressure | "finite and at least 0"
   least_baseline_flow    | "finite and at least 0"
+  recovery_fraction      | "from 0 to 1"
 }
 
 pub BadSetting is Shown {

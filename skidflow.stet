@@ -15,7 +15,7 @@ import ./sample
 import ./screened
 import ./settings
 import ./trip { Trip }
-import ./wear { Flow, Wear }
+import ./wear { Flow, Fraction, Wear }
 
 pub type Sample = sample.Sample
 pub type Interval = sample.Interval
@@ -24,6 +24,9 @@ pub type Average = screened.Average
 pub type Settings = settings.Settings
 pub type BadSetting = settings.BadSetting
 pub type Rejection = normalizer.Rejection
+pub type Report = wear.Report
+
+pub const reports_kept = wear.reports_kept
 
 // An original flow was entered that isn't finite and above zero.
 pub type BadOriginal {}
@@ -61,7 +64,7 @@ Monitor is Bytes {
 
   // An earlier release only knew its latest baseline, so that has to count as the first.
   fn upgrade(take old: MonitorV1) -> Monitor {
-    var membranes = Wear.new()
+    var membranes = Wear.new(recovery_fraction: 0.0)
     if old.baseline.flow() is some(first) { membranes.add_baseline(first) }
 
     Monitor {
@@ -101,7 +104,8 @@ pub fn Monitor.new(chosen: Settings) -> Monitor fails BadSetting {
       and 0.0 <= chosen.least_baseline_flow < F64.infinity()
       and 0.0 < chosen.trip_fraction <= 1.0
       and chosen.sustained_samples >= 1
-      and chosen.hysteresis_samples >= 0)
+      and chosen.hysteresis_samples >= 0
+      and 0.0 <= chosen.recovery_fraction <= 1.0)
 
   // The rules in proved.stet start from any monitor, and this ties them to the chosen settings.
   claim if succeeds {
@@ -126,6 +130,7 @@ pub fn Monitor.new(chosen: Settings) -> Monitor fails BadSetting {
   if not (0.0 < chosen.trip_fraction <= 1.0) { fail :trip_fraction }
   if chosen.sustained_samples < 1 { fail :sustained_samples }
   if chosen.hysteresis_samples < 0 { fail :hysteresis_samples }
+  recovery_fraction = Fraction.of(chosen.recovery_fraction) else fail :recovery_fraction
 
   Monitor {
     normalizer: flow_normalizer,
@@ -133,7 +138,7 @@ pub fn Monitor.new(chosen: Settings) -> Monitor fails BadSetting {
     least_baseline_flow: chosen.least_baseline_flow,
     trip_fraction: chosen.trip_fraction,
     trip: Trip.new(chosen.sustained_samples, chosen.hysteresis_samples),
-    wear: Wear.new(),
+    wear: Wear.new(recovery_fraction),
     needs_cleaning: false,
   }
 }
@@ -181,6 +186,8 @@ pub fn Monitor.observe(edit self, reading: Sample) -> Outcome {
     return :learning(flow)
   }
 
+  @wear.count_sample()
+
   // A tiny fraction of a tiny baseline rounds to zero, and no flow at all still has to be low.
   is_low = flow < @trip_fraction * clean_flow or flow <= 0.0
   if @trip.count(is_low) {
@@ -220,7 +227,7 @@ pub fn Monitor.acknowledge_replacement(edit self) {
   claim never panics
 
   @acknowledge_cleaning()
-  @wear = Wear.new()
+  @wear = Wear.new(@wear.recovery_fraction)
 }
 
 // Returns the whole monitor, with its settings and a checksum. A controller that restores it after
@@ -265,4 +272,14 @@ pub fn Monitor.enter_original_flow(edit self, flow: F64) fails BadOriginal {
   claim never panics
 
   @wear.enter_original(Flow.of(flow) else fail BadOriginal {})
+}
+
+// Returns the newest report for an age of 0, the one before it for 1, and so on, or none if there's
+// no such report among the latest `reports_kept`.
+pub fn Monitor.recent_report(self, age: Int) -> Report? {
+  claim never allocates
+  claim never frees
+  claim never panics
+
+  @wear.report(age)
 }

@@ -1,22 +1,81 @@
-// Remembers what one set of membranes has passed, across all of their cleanings.
+// Remembers what one set of membranes has passed, and judges each of their cleanings.
 
 import bytes { Bytes }
 
+pub const reports_kept = 8
+
 // A normalized flow that others can be measured against.
 pub type Flow = F64 where 0.0 < it < F64.infinity()
+pub type Fraction = F64 where 0.0 <= it <= 1.0
+pub type Count = Int where it >= 0
+
+// How well a cleaning worked. Its flows are normalized.
+pub data Report {
+  number: Int,    // The first report on a set of membranes is 1.
+  baseline: F64,  // The flow that was learned after the cleaning.
+  share: F64,     // The baseline over the original flow that's now held.
+  mark: F64,      // The flow that the cleaning should have won back.
+  is_poor: Bool,  // The baseline is below the recovery fraction of the mark.
+  run: Int,       // How many accepted samples were compared with the baseline before this one.
+}
+
+// What's kept of a report. Its share isn't, since the original may be corrected later.
+pub data Cleaning { number: Count, baseline: Flow, mark: Flow, is_poor: Bool, run: Count }
 
 pub type Wear {
+  pub readonly recovery_fraction: Fraction,
+
   // What the membranes passed when they were new.
   pub readonly original: Flow? = none,
+
+  // What the next cleaning should win back. It's none until the first baseline is complete.
+  pub readonly mark: Flow? = none,
+
+  // A cleaning has already been poor against this mark.
+  pub readonly is_second_try: Bool = false,
+
+  // How many samples have been compared with the latest complete baseline.
+  pub readonly run: Count = 0,
+
+  // The newest is first.
+  pub readonly cleanings: [Cleaning?; reports_kept] = [none; reports_kept],
 }
 
 pub Wear is Bytes
 
-pub fn Wear.new() -> Wear { Wear {} }
+pub fn Wear.new(recovery_fraction: Fraction) -> Wear { Wear { recovery_fraction } }
 
 pub fn Wear.enter_original(edit self, flow: Flow) { @original = flow }
 
-// Takes in a baseline that's just been completed.
+// Counts a sample that was compared with the baseline.
+pub fn Wear.count_sample(edit self) { @run = one_more(@run) }
+
+// Takes in a baseline that's just been completed, and reports on it unless it's the first.
 pub fn Wear.add_baseline(edit self, baseline: Flow) {
-  if @original is none { @original = baseline }
+  run = replace(edit @run, 0)
+  mark = @mark else {
+    if @original is none { @original = baseline }
+    @mark = baseline
+    return
+  }
+
+  number = one_more(@cleanings[0]?.number else 0)
+  is_poor = baseline < @recovery_fraction * mark
+  for age in reverse 1..reports_kept { @cleanings[age] = @cleanings[age - 1] }
+  @cleanings[0] = Cleaning { number, baseline, mark, is_poor, run }
+
+  // Cleaning again is held to the same standard, but only once, since the loss may be lasting.
+  @is_second_try = is_poor and not @is_second_try
+  if not @is_second_try { @mark = baseline }
+}
+
+// The newest report's age is 0.
+pub fn Wear.report(self, age: Int) -> Report? {
+  Cleaning { number, baseline, mark, is_poor, run } = try (try @cleanings.get(age))
+  Report { number, baseline, share: baseline / (try @original), mark, is_poor, run }
+}
+
+// Like an Interval's count, these stop rather than overflow.
+fn one_more(count: Count) -> Count {
+  if count < Int.max_value() { count + 1 } else { count }
 }

@@ -1,8 +1,8 @@
 // New membranes start afresh, but for the hysteresis window.
 
-import skidflow { Monitor, Settings }
+import skidflow { Monitor, Report, Settings }
 import ../fixtures { running, wearing }
-import ./steps { after_baselines, learn }
+import ./steps { after_baselines, clean_to, learn, reports }
 
 test "a replacement forgets the original, even an entered one" {
   var monitor = after_baselines([40.0])
@@ -30,4 +30,16 @@ test "a replacement clears a request, but doesn't end the window" {
   learn(edit monitor, 44.0)
   for _ in 0..3 { expect monitor.observe(running(30.0)) == :low(30.0) }
   expect monitor.observe(running(30.0)) == :cleaning_request(30.0)
+}
+
+test "a replacement forgets the reports, the run, and a mark that's on its second try" {
+  var monitor = after_baselines([40.0, 30.0])
+  _ = monitor.observe(running(30.0))
+  monitor.acknowledge_replacement()
+  expect reports(monitor).is_empty()
+  learn(edit monitor, 50.0)
+  expect reports(monitor).is_empty()
+  clean_to(edit monitor, [40.0, 40.0])
+  first = Report { number: 1, baseline: 40.0, share: 0.8, mark: 50.0, is_poor: true, run: 0 }
+  expect reports(monitor) == [Report { ..first, number: 2 }, first]
 }

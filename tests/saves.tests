@@ -1,8 +1,9 @@
 // A damaged save mustn't be restored, and a sound one must.
 
 import codec
-import skidflow { Monitor }
+import skidflow { Monitor, Report }
 import ../fixtures { brackish, gauged, running }
+import ./steps { clean_to, reports }
 
 fn after(flows: [F64]) -> Monitor {
   var monitor = Monitor.new(brackish)
@@ -80,8 +81,15 @@ const first_with_checksum = "534b46327d00000000000000861d05431e7e43ba75819c17f7e
   + "0000001440e2000000000000f03fe20000000000000040e20000000000002440e200000000000024404405614f"
 
 test "the first saves that had a checksum are still restored" {
-  expect Monitor.restore(from_hex(first_with_checksum)) is some(monitor)
-    and monitor.save() == save_with_one_low()
+  var monitor = Monitor.restore(from_hex(first_with_checksum)) else panic("it doesn't read back")
+
+  // It still has its low sample, and no window to wait for.
+  var declining = copy monitor
+  expect declining.observe(running(28.0)) == :cleaning_request(28.0)
+
+  // Its run starts at the restore. So once its low run ends, it's as if it never saw that sample.
+  _ = monitor.observe(running(40.0))
+  expect monitor.save() == after([40.0, 40.0, 40.0, 40.0, 40.0]).save()
 }
 
 // The release before reports wrote these two, with the wearing settings less their fractions. This
@@ -95,13 +103,20 @@ const half_learned = "534b46327d00000000000000861d05431e7e43ba75819c17f7e2cdcccc
   + "848f2bf03590381488000200183083f63b8ab7d1c802e20000000000004140018498480f752d8525a6e2000000"
   + "0000001440e2000000000000f03fe20000000000000040e20000000000002440e200000000000024402c5c1dea"
 
-test "a save from before reports has its baseline as its original" {
+test "a save from before reports has its baseline as the first, and a run from the restore" {
   var monitor = Monitor.restore(from_hex(cleaned_to_34)) else panic("it doesn't read back")
-  expect monitor.original_flow() == 34.0
+  expect monitor.original_flow() == 34.0 and reports(monitor).is_empty()
+  _ = monitor.observe(running(34.0))
+  clean_to(edit monitor, [17.0, 17.0])
+  expect reports(monitor) == [
+    Report { number: 2, baseline: 17.0, share: 0.5, mark: 17.0, is_poor: false, run: 0 },
+    Report { number: 1, baseline: 17.0, share: 0.5, mark: 34.0, is_poor: false, run: 1 },
+  ]
 }
 
 test "if such a save has no baseline, the next that's completed is the first" {
   var monitor = Monitor.restore(from_hex(half_learned)) else panic("it doesn't read back")
   expect monitor.original_flow() is none
   expect monitor.observe(running(36.0)) == :learning(36.0) and monitor.original_flow() == 35.0
+  expect reports(monitor).is_empty()
 }

@@ -1,6 +1,6 @@
 // What an operator and a skid do to a monitor that has the `wearing` settings.
 
-import skidflow { Monitor }
+import skidflow { Monitor, Report, reports_kept }
 import ../fixtures { running, wearing }
 
 pub fn learn(edit monitor: Monitor, flow: F64) {
@@ -20,4 +20,11 @@ pub fn after_baselines(baselines: [F64]) -> Monitor {
   learn(edit monitor, baselines[0])
   clean_to(edit monitor, baselines[1..])
   monitor
+}
+
+// The newest is first.
+pub fn reports(monitor: Monitor) -> List<Report> {
+  var found = List<Report>()
+  for age in 0..reports_kept { found.push(monitor.recent_report(age) else break) }
+  found
 }

@@ -31,7 +31,12 @@ pub const brackish = Settings {
 }
 
 // The same skid, for tests that take it through many cleanings.
-pub const wearing = Settings { ..brackish, baseline_samples: 2, recovery_fraction: 0.95 }
+pub const wearing = Settings {
+  ..brackish,
+  baseline_samples: 2,
+  recovery_fraction: 0.95,
+  replacement_fraction: 0.8,
+}
 
 pub fn gauged(feed: F64, concentrate: F64, permeate: F64, flow: F64) -> Sample {
   Sample {

@@ -31,6 +31,10 @@ pub data Settings {
 
   // A cleaning is poor if its baseline is below this fraction of its mark, such as 0.95.
   recovery_fraction: F64 = 0.0,
+
+  // Replacement is advised while the last two cleanings have both left a baseline that's below this
+  // fraction of the original flow, such as 0.8.
+  replacement_fraction: F64 = 0.0,
 }
 
 // Each case is named after the field that's wrong.
@@ -45,6 +49,7 @@ pub table BadSetting     | requirement: Str {
   least_driving_pressure | "finite and at least 0"
   least_baseline_flow    | "finite and at least 0"
   recovery_fraction      | "from 0 to 1"
+  replacement_fraction   | "from 0 to 1"
 }
 
 pub BadSetting is Shown {

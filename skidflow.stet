@@ -64,7 +64,7 @@ Monitor is Bytes {
 
   // An earlier release only knew its latest baseline, so that has to count as the first.
   fn upgrade(take old: MonitorV1) -> Monitor {
-    var membranes = Wear.new(recovery_fraction: 0.0)
+    var membranes = Wear.new(recovery_fraction: 0.0, replacement_fraction: 0.0)
     if old.baseline.flow() is some(first) { membranes.add_baseline(first) }
 
     Monitor {
@@ -105,7 +105,8 @@ pub fn Monitor.new(chosen: Settings) -> Monitor fails BadSetting {
       and 0.0 < chosen.trip_fraction <= 1.0
       and chosen.sustained_samples >= 1
       and chosen.hysteresis_samples >= 0
-      and 0.0 <= chosen.recovery_fraction <= 1.0)
+      and 0.0 <= chosen.recovery_fraction <= 1.0
+      and 0.0 <= chosen.replacement_fraction <= 1.0)
 
   // The rules in proved.stet start from any monitor, and this ties them to the chosen settings.
   claim if succeeds {
@@ -131,6 +132,7 @@ pub fn Monitor.new(chosen: Settings) -> Monitor fails BadSetting {
   if chosen.sustained_samples < 1 { fail :sustained_samples }
   if chosen.hysteresis_samples < 0 { fail :hysteresis_samples }
   recovery_fraction = Fraction.of(chosen.recovery_fraction) else fail :recovery_fraction
+  replacement_fraction = Fraction.of(chosen.replacement_fraction) else fail :replacement_fraction
 
   Monitor {
     normalizer: flow_normalizer,
@@ -138,7 +140,7 @@ pub fn Monitor.new(chosen: Settings) -> Monitor fails BadSetting {
     least_baseline_flow: chosen.least_baseline_flow,
     trip_fraction: chosen.trip_fraction,
     trip: Trip.new(chosen.sustained_samples, chosen.hysteresis_samples),
-    wear: Wear.new(recovery_fraction),
+    wear: Wear.new(recovery_fraction, replacement_fraction),
     needs_cleaning: false,
   }
 }
@@ -227,7 +229,7 @@ pub fn Monitor.acknowledge_replacement(edit self) {
   claim never panics
 
   @acknowledge_cleaning()
-  @wear = Wear.new(@wear.recovery_fraction)
+  @wear = Wear.new(@wear.recovery_fraction, @wear.replacement_fraction)
 }
 
 // Returns the whole monitor, with its settings and a checksum. A controller that restores it after
@@ -282,4 +284,14 @@ pub fn Monitor.recent_report(self, age: Int) -> Report? {
   claim never panics
 
   @wear.report(age)
+}
+
+// True while the latest two reports' baselines are both below the replacement fraction of the
+// original flow. It has no bearing on cleaning requests.
+pub fn Monitor.is_replacement_advised(self) -> Bool {
+  claim never allocates
+  claim never frees
+  claim never panics
+
+  @wear.is_worn_out()
 }

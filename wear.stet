@@ -24,6 +24,7 @@ pub data Cleaning { number: Count, baseline: Flow, mark: Flow, is_poor: Bool, ru
 
 pub type Wear {
   pub readonly recovery_fraction: Fraction,
+  pub readonly replacement_fraction: Fraction,
 
   // What the membranes passed when they were new.
   pub readonly original: Flow? = none,
@@ -43,7 +44,9 @@ pub type Wear {
 
 pub Wear is Bytes
 
-pub fn Wear.new(recovery_fraction: Fraction) -> Wear { Wear { recovery_fraction } }
+pub fn Wear.new(recovery_fraction: Fraction, replacement_fraction: Fraction) -> Wear {
+  Wear { recovery_fraction, replacement_fraction }
+}
 
 pub fn Wear.enter_original(edit self, flow: Flow) { @original = flow }
 
@@ -73,6 +76,14 @@ pub fn Wear.add_baseline(edit self, baseline: Flow) {
 pub fn Wear.report(self, age: Int) -> Report? {
   Cleaning { number, baseline, mark, is_poor, run } = try (try @cleanings.get(age))
   Report { number, baseline, share: baseline / (try @original), mark, is_poor, run }
+}
+
+// One cleaning may just have been done badly, so it takes two in a row.
+pub fn Wear.is_worn_out(self) -> Bool {
+  (some(original), some(latest), some(previous)) =
+    (@original, @cleanings[0], @cleanings[1]) else return false
+  limit = @replacement_fraction * original
+  latest.baseline < limit and previous.baseline < limit
 }
 
 // Like an Interval's count, these stop rather than overflow.

@@ -3,7 +3,7 @@
 import codec
 import skidflow { Monitor, Report }
 import ../fixtures { brackish, gauged, running }
-import ./steps { clean_to, reports }
+import ./steps { after_baselines, clean_to, reports }
 
 fn after(flows: [F64]) -> Monitor {
   var monitor = Monitor.new(brackish)
@@ -23,8 +23,28 @@ test "a restored monitor has its settings, baseline and low run" {
   expect monitor.baseline_flow() == 40.0
 }
 
+// It's partway through the baseline of a second try.
+fn save_with_a_report() -> List<u8> {
+  var monitor = after_baselines([40.0, 30.0])
+  for _ in 0..3 { _ = monitor.observe(running(30.0)) }
+  monitor.acknowledge_cleaning()
+  _ = monitor.observe(running(30.0))
+  monitor.save()
+}
+
+test "a restored monitor has its fractions, original, mark, run and reports" {
+  var monitor = Monitor.restore(save_with_a_report()) else panic("it doesn't read back")
+  _ = monitor.observe(running(30.0))
+  expect monitor.recent_report(0)
+    == Report { number: 2, baseline: 30.0, share: 0.75, mark: 40.0, is_poor: true, run: 3 }
+
+  expect monitor.is_replacement_advised()
+  clean_to(edit monitor, [30.0])
+  expect monitor.recent_report(0)?.mark == 30.0
+}
+
 test "a save with any one byte changed to any other value is refused" {
-  saved = save_with_one_low()
+  saved = each(save_with_one_low(), save_with_a_report())
   for at in 0..saved.size {
     for change in 1..=255 {
       var damaged = copy saved
@@ -35,7 +55,7 @@ test "a save with any one byte changed to any other value is refused" {
 }
 
 test "a save that's cut short at either end is refused" {
-  saved = save_with_one_low()
+  saved = each(save_with_one_low(), save_with_a_report())
   for size in 0..saved.size {
     expect Monitor.restore(saved.first_items(size)) is none
     expect Monitor.restore(saved.last_items(size)) is none
@@ -43,7 +63,7 @@ test "a save that's cut short at either end is refused" {
 }
 
 test "a save with any byte added anywhere is refused" {
-  saved = save_with_one_low()
+  saved = each(save_with_one_low(), save_with_a_report())
   for at in 0..=saved.size {
     for byte in 0..=255 {
       var damaged = copy saved
@@ -112,6 +132,8 @@ test "a save from before reports has its baseline as the first, and a run from t
     Report { number: 2, baseline: 17.0, share: 0.5, mark: 17.0, is_poor: false, run: 0 },
     Report { number: 1, baseline: 17.0, share: 0.5, mark: 34.0, is_poor: false, run: 1 },
   ]
+
+  expect not monitor.is_replacement_advised()
 }
 
 test "if such a save has no baseline, the next that's completed is the first" {

@@ -2,10 +2,14 @@
 // sample. It's written from SPEC.md and NOTES.md, and calls none of the package's code.
 
 import random
-import skidflow { Monitor, Outcome, Sample, Settings }
+import skidflow { Monitor, Outcome, Report, Sample, Settings }
 import ../fixtures { at_reference, usual }
+import ./steps { reports }
 
 data Flow { measured: F64, normalized: F64 }
+
+// A complete baseline, and how many samples were compared with it.
+data Spell { baseline: F64, compared: Int }
 
 type Model {
   settings: Settings,
@@ -13,6 +17,10 @@ type Model {
 
   // Whether each accepted sample raised a request.
   requests: List<Bool> = [],
+
+  // These two are since the last replacement.
+  ended_spells: List<Spell> = [],
+  entered_original: F64? = none,
 }
 
 fn factor_to_25(celsius: F64) -> F64 {
@@ -69,6 +77,61 @@ fn Model.judge(self, flow: F64) -> Outcome {
   }
 }
 
+fn Model.spells(self) -> List<Spell> {
+  var spells = copy @ended_spells
+  if @baseline_and_rest() is some((baseline, rest)) {
+    spells.push(Spell { baseline, compared: rest.size })
+  }
+
+  spells
+}
+
+fn Model.clean(edit self) {
+  @ended_spells = @spells()
+  @flows_since_cleaning.clear()
+}
+
+fn Model.original(self) -> F64? { @entered_original else @spells().first()?.baseline }
+
+// Returns every report since the last replacement, oldest first.
+fn Model.reports(self) -> List<Report> {
+  spells = @spells()
+  original = @original() else return []
+  var made = List<Report>(), mark_from = 0
+  for number in 1..spells.size {
+    (baseline, mark) = (spells[number].baseline, spells[mark_from].baseline)
+    is_poor = baseline < @settings.recovery_fraction * mark
+    run = spells[number - 1].compared
+    made.push(Report { number, baseline, share: baseline / original, mark, is_poor, run })
+    poor_against_mark = made[mark_from..].count(report => report.is_poor)
+    if not (is_poor and poor_against_mark == 1) { mark_from = number }
+  }
+
+  made
+}
+
+fn Model.is_replacement_advised(self) -> Bool {
+  @reports().last_items(2).count(report => report.share < @settings.replacement_fraction) == 2
+}
+
+fn expect_same_wear(monitor: Monitor, model: Model) {
+  expect match (monitor.original_flow(), model.original()) {
+    (some(found), some(original)) => found.is_near(original, 1e-9)
+    (none, none) => true
+    else => false
+  }
+
+  expect monitor.is_replacement_advised() == model.is_replacement_advised()
+  (held, latest) = (reports(monitor), model.reports().last_items(8).reversed())
+  expect held.size == latest.size
+  for age, found in held {
+    Report { number, baseline, share, mark, is_poor, run } = latest[age]
+    expect found.number == number and found.is_poor == is_poor and found.run == run
+    expect found.baseline.is_near(baseline, 1e-9) and found.mark.is_near(mark, 1e-9)
+    expect found.share.is_near(share, 1e-9)
+  }
+}
+
 fn agree(a: Outcome, b: Outcome) -> Bool {
   match (a, b) {
     (:learning(x), :learning(y)) | (:normal(x), :normal(y)) => x.is_near(y, 1e-9)
@@ -100,7 +163,12 @@ test "the monitor agrees with a plain version over a long history" (seed: u32) {
     trip_fraction: 0.5 + rng.float() / 2.0,
     sustained_samples: 1 + rng.below(4),
     hysteresis_samples: rng.below(12),
+    recovery_fraction: rng.float(),
+    replacement_fraction: rng.float(),
   }
+
+  // Frequent cleanings make more reports than are kept, and cut baselines short.
+  cleaning_odds = each(30, 8)
 
   var monitor = Monitor.new(settings), model = Model { settings }
   for _ in 0..300 {
@@ -109,9 +177,18 @@ test "the monitor agrees with a plain version over a long history" (seed: u32) {
       monitor = Monitor.restore(monitor.save()) else panic("it doesn't read back")
     }
 
-    if rng.below(30) == 0 {
+    if rng.below(150) == 0 {
+      original = 1.0 + rng.float() * 80.0
+      monitor.enter_original_flow(original)
+      model.entered_original = original
+    }
+
+    if rng.below(200) == 0 {
+      monitor.acknowledge_replacement()
+      model = Model { settings, requests: model.requests }
+    } else if rng.below(cleaning_odds) == 0 {
       monitor.acknowledge_cleaning()
-      model.flows_since_cleaning.clear()
+      model.clean()
     } else {
       sample = random_sample(edit rng)
       expect agree(monitor.observe(sample), model.observe(sample))
@@ -125,6 +202,8 @@ test "the monitor agrees with a plain version over a long history" (seed: u32) {
       (none, none) => true
       else => false
     }
+
+    expect_same_wear(monitor, model)
   }
 }
 

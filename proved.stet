@@ -6,7 +6,7 @@
 import ./envelope
 import ./skidflow { Interval, Monitor, Outcome, Sample }
 
-pub type Event = sample(Sample) | cleaning | restart
+pub type Event = sample(Sample) | cleaning | replacement | entered_original(F64) | restart
 pub type NotRestored {}
 
 // Only a sample has an outcome.
@@ -14,6 +14,8 @@ fn apply(edit monitor: Monitor, event: Event) -> Outcome? fails NotRestored {
   match event {
     :sample(sample) => return monitor.observe(sample)
     :cleaning => monitor.acknowledge_cleaning()
+    :replacement => monitor.acknowledge_replacement()
+    :entered_original(flow) => monitor.enter_original_flow(flow) catch _ {}
     :restart => monitor = restored(monitor) else fail NotRestored {}
   }
 
@@ -92,7 +94,7 @@ pub fn requests_follow_sustained_declines(start: Monitor, events: [Event]) -> Bo
     invariant monitor.trip.low_run == min(low_run, sustained)
     invariant monitor.trip.window_left == max(window - since_request, 0)
 
-    if event is :cleaning { low_run = 0 }
+    if event is :cleaning | :replacement { low_run = 0 }
     baseline = monitor.baseline_flow()
     outcome = apply(edit monitor, event) else continue
     flow = match outcome {
@@ -126,7 +128,7 @@ pub fn lasting_declines_are_never_missed(start: Monitor, events: [Event]) -> Boo
       or low_run < sustained
       or low_run + monitor.trip.window_left < sustained + window
 
-    if event is :cleaning { low_run = 0 }
+    if event is :cleaning | :replacement { low_run = 0 }
     baseline = monitor.baseline_flow()
     flow = match apply(edit monitor, event) else continue {
       :rejected(_) => continue
@@ -151,7 +153,7 @@ pub fn a_request_stands_until_acknowledged(start: Monitor, events: [Event]) -> B
     invariant monitor.needs_cleaning == is_requested
 
     if apply(edit monitor, event) is some(:cleaning_request(_)) { is_requested = true }
-    if event is :cleaning { is_requested = false }
+    if event is :cleaning | :replacement { is_requested = false }
     if monitor.needs_cleaning != is_requested { return false }
   }
 
@@ -174,7 +176,7 @@ pub fn baseline_is_learned_on_time(start: Monitor, events: [Event]) -> Bool {
     invariant monitor.least_baseline_flow == start.least_baseline_flow
     invariant monitor.baseline.learned == flowing
 
-    if event is :cleaning { flowing = 0 }
+    if event is :cleaning | :replacement { flowing = 0 }
     match apply(edit monitor, event) {
       none | some(:rejected(_)) => {}
       some(:learning(flow)) => if flow > 0.0 and has_least_flow(start, event) { flowing += 1 }
@@ -204,7 +206,7 @@ pub fn baseline_lies_among_its_flows(start: Monitor, events: [Event]) -> Bool {
       monitor.baseline.learned == 0
     }
 
-    if event is :cleaning { range = none }
+    if event is :cleaning | :replacement { range = none }
     if apply(edit monitor, event) is some(:learning(flow))
         and flow > 0.0
         and has_least_flow(start, event) {
@@ -214,6 +216,62 @@ pub fn baseline_lies_among_its_flows(start: Monitor, events: [Event]) -> Bool {
 
     baseline = monitor.baseline_flow() else continue
     if not (range is some((least, greatest)) and least <= baseline <= greatest) { return false }
+  }
+
+  true
+}
+
+// Once there's an original, only entering another or a replacement changes it. Until then, it
+// becomes the first baseline that's completed.
+pub fn the_original_stays_put(start: Monitor, events: [Event]) -> Bool {
+  claim succeeds and result
+
+  var monitor = start, original = start.original_flow()
+  for event in events {
+    invariant monitor.original_flow() == original
+
+    _ = apply(edit monitor, event)
+    original = match event {
+      :entered_original(flow) if 0.0 < flow < F64.infinity() => flow
+      :replacement => none
+      else => original else monitor.baseline_flow()
+    }
+
+    if monitor.original_flow() != original { return false }
+  }
+
+  true
+}
+
+// Replacement is advised exactly when the last two baselines since a replacement, not counting the
+// first, are both below the replacement fraction of the original.
+pub fn advice_follows_the_last_two_cleanings(start: Monitor, events: [Event]) -> Bool {
+  claim succeeds and result
+
+  fraction = start.wear.replacement_fraction
+  var monitor = start, has_first = start.wear.mark is not none
+  var latest = start.recent_report(0)?.baseline, previous = start.recent_report(1)?.baseline
+  for event in events {
+    invariant monitor.wear.replacement_fraction == fraction
+    invariant has_first == (monitor.wear.mark is not none)
+    invariant monitor.recent_report(0)?.baseline == latest
+    invariant monitor.recent_report(1)?.baseline == previous
+
+    was_learning = monitor.baseline_flow() is none
+    _ = apply(edit monitor, event)
+    if event is :replacement {
+      has_first = false
+      latest = none
+      previous = none
+    } else if was_learning and monitor.baseline_flow() is some(completed) {
+      if has_first { previous = replace(edit latest, completed) }
+      has_first = true
+    }
+
+    is_due = (monitor.original_flow(), latest, previous) is (some(original), some(a), some(b))
+      and a < fraction * original
+      and b < fraction * original
+    if monitor.is_replacement_advised() != is_due { return false }
   }
 
   true

@@ -56,6 +56,8 @@ pub type Monitor {
   // True from a cleaning request until the next acknowledgement.
   pub readonly needs_cleaning: Bool,
 } where 0.0 <= least_baseline_flow < F64.infinity(), 0.0 < trip_fraction <= 1.0
+  // No baseline is complete without having been taken in.
+  claim if @baseline.flow() is not none { @wear.mark is not none }
 
 // This isn't pub, so that nothing but `save` writes a monitor, and every save has a checksum.
 Monitor is Bytes {
@@ -116,6 +118,8 @@ pub fn Monitor.new(chosen: Settings) -> Monitor fails BadSetting {
       and result.trip_fraction == chosen.trip_fraction
       and result.trip.sustained_samples == chosen.sustained_samples
       and result.trip.hysteresis_samples == chosen.hysteresis_samples
+      and result.wear.recovery_fraction == chosen.recovery_fraction
+      and result.wear.replacement_fraction == chosen.replacement_fraction
   }
 
   claim if succeeds {
@@ -123,6 +127,7 @@ pub fn Monitor.new(chosen: Settings) -> Monitor fails BadSetting {
       and result.trip.low_run == 0
       and result.trip.window_left == 0
       and not result.needs_cleaning
+      and result.original_flow() is none
   }
 
   flow_normalizer = Normalizer.new(chosen)
@@ -183,7 +188,7 @@ pub fn Monitor.observe(edit self, reading: Sample) -> Outcome {
   clean_flow = @baseline_flow() else {
     // A shut valve can still pass a trickle, which would drag the baseline down and hide fouling.
     if reading.permeate_flow >= @least_baseline_flow { @baseline.learn(flow) }
-    if @baseline_flow() is some(completed) { @wear.add_baseline(completed) }
+    if @baseline.flow() is some(completed) { @wear.add_baseline(completed) }
     _ = @trip.count(is_low: false)  // The hysteresis window runs on while a baseline is learned.
     return :learning(flow)
   }
@@ -227,6 +232,7 @@ pub fn Monitor.acknowledge_replacement(edit self) {
   claim never allocates
   claim never frees
   claim never panics
+  claim @baseline_flow() is none and not @needs_cleaning
 
   @acknowledge_cleaning()
   @wear = Wear.new(@wear.recovery_fraction, @wear.replacement_fraction)
@@ -272,6 +278,8 @@ pub fn Monitor.enter_original_flow(edit self, flow: F64) fails BadOriginal {
   claim never allocates
   claim never frees
   claim never panics
+  claim succeeds == (0.0 < flow < F64.infinity())
+  claim if fails { identical(self, old self) }
 
   @wear.enter_original(Flow.of(flow) else fail BadOriginal {})
 }
@@ -292,6 +300,12 @@ pub fn Monitor.is_replacement_advised(self) -> Bool {
   claim never allocates
   claim never frees
   claim never panics
+
+  // Membranes are never written off if their last cleaning won back all of their original flow.
+  claim if result {
+    (@recent_report(0), @original_flow()) is (some(latest), some(original))
+      and latest.baseline < original
+  }
 
   @wear.is_worn_out()
 }

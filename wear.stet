@@ -1,5 +1,6 @@
 // Remembers what one set of membranes has passed, and judges each of their cleanings.
 
+import arrays
 import bytes { Bytes }
 
 pub const reports_kept = 8
@@ -41,6 +42,12 @@ pub type Wear {
   // The newest is first.
   pub readonly cleanings: [Cleaning?; reports_kept] = [none; reports_kept],
 }
+  // The first baseline comes before any report, and leaves an original for their shares.
+  claim if @mark is none {
+    not @is_second_try and @run == 0 and every cleaning in @cleanings { cleaning is none }
+  } else {
+    @original is not none
+  }
 
 pub Wear is Bytes
 
@@ -51,7 +58,11 @@ pub fn Wear.new(recovery_fraction: Fraction, replacement_fraction: Fraction) -> 
 pub fn Wear.enter_original(edit self, flow: Flow) { @original = flow }
 
 // Counts a sample that was compared with the baseline.
-pub fn Wear.count_sample(edit self) { @run = one_more(@run) }
+pub fn Wear.count_sample(edit self) {
+  proved require @mark is not none
+
+  @run = one_more(@run)
+}
 
 // Takes in a baseline that's just been completed, and reports on it unless it's the first.
 pub fn Wear.add_baseline(edit self, baseline: Flow) {
@@ -64,8 +75,9 @@ pub fn Wear.add_baseline(edit self, baseline: Flow) {
 
   number = one_more(@cleanings[0]?.number else 0)
   is_poor = baseline < @recovery_fraction * mark
-  for age in reverse 1..reports_kept { @cleanings[age] = @cleanings[age - 1] }
-  @cleanings[0] = Cleaning { number, baseline, mark, is_poor, run }
+  newest = Cleaning { number, baseline, mark, is_poor, run }
+  earlier = @cleanings
+  @cleanings = arrays.filled_by(age => if age == 0 { newest } else { earlier[age - 1] })
 
   // Cleaning again is held to the same standard, but only once, since the loss may be lasting.
   @is_second_try = is_poor and not @is_second_try

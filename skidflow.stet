@@ -280,6 +280,7 @@ pub fn Monitor.enter_original_flow(edit self, flow: F64) fails BadOriginal {
   claim never panics
   claim succeeds == (0.0 < flow < F64.infinity())
   claim if fails { identical(self, old self) }
+  claim identical(self, Monitor { ..old self, wear: @wear })
 
   @wear.enter_original(Flow.of(flow) else fail BadOriginal {})
 }
@@ -290,6 +291,9 @@ pub fn Monitor.recent_report(self, age: Int) -> Report? {
   claim never allocates
   claim never frees
   claim never panics
+  claim if result is some(report) {
+    @original_flow() is some(original) and report.share == report.baseline / original
+  }
 
   @wear.report(age)
 }

@@ -66,6 +66,12 @@ pub fn Wear.count_sample(edit self) {
 
 // Takes in a baseline that's just been completed, and reports on it unless it's the first.
 pub fn Wear.add_baseline(edit self, baseline: Flow) {
+  // A cleaning that wins back its whole mark is never called poor, and one poor cleaning by itself
+  // never lowers the standard.
+  claim if old @mark is some(mark) and @cleanings[0] is some(newest) and newest.is_poor {
+    baseline < mark and (old @is_second_try or @mark == mark)
+  }
+
   run = replace(edit @run, 0)
   mark = @mark else {
     if @original is none { @original = baseline }

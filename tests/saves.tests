@@ -142,3 +142,16 @@ test "if such a save has no baseline, the next that's completed is the first" {
   expect monitor.observe(running(36.0)) == :learning(36.0) and monitor.original_flow() == 35.0
   expect reports(monitor).is_empty()
 }
+
+// This is what save_with_a_report gave in the first release that had reports.
+const first_with_reports = "534b4632df000000000000008800001d05431e7e43ba75819c22c417f702e2cdcccccc"
+  + "ccccec3f00848f2bf03590381488000200183083f63b8ab7d1c802e20000000000003e40018498480f752d8525a6"
+  + "e20000000000001440e2000000000000f03fe20000000000000040e20000000000002440875922da2307645e6725"
+  + "93099ccbb1e20000000000004440e2000000000000444003e2666666666666ee3fe29a9999999999e93f016885cd"
+  + "01da230764766bba7501e200000000000044400001e20000000000003e40e0e0e0e0e0e0e0e20000000000002440"
+  + "d2780610"
+
+test "the first saves that had reports are still restored" {
+  expect Monitor.restore(from_hex(first_with_reports)) is some(monitor)
+    and monitor.save() == save_with_a_report()
+}

@@ -1,6 +1,6 @@
 # skidflow
 
-Tells the controller of a reverse-osmosis skid when its membranes need cleaning. It normalizes each sample's permeate flow for temperature and net driving pressure, and raises a cleaning request when that stays below a fraction of its baseline. A sample takes under 30 ns and no heap.
+Tells the controller of a reverse-osmosis skid when its membranes need cleaning, whether a cleaning worked, and when they're worn out. It normalizes each sample's permeate flow for temperature and net driving pressure, and raises a cleaning request when that stays below a fraction of its baseline. A sample takes under 30 ns and no heap.
 
 Add it to your program with `stet add DIR plant/skidflow`, where DIR is this folder.
 
@@ -61,11 +61,80 @@ This prints `clean the membranes: flow is down to 34`. For a simulated skid over
 | `Monitor.new(settings)` | Starts watching clean membranes, or fails with the `BadSetting`. settings.stet describes each field. |
 | `monitor.observe(sample)` | Handles one interval's sample, and returns its `Outcome`. |
 | `monitor.acknowledge_cleaning()` | Clears `needs_cleaning` and starts a fresh baseline. |
+| `monitor.acknowledge_replacement()` | Does the same for new membranes, and forgets the original flow, the mark and the reports. |
 | `monitor.needs_cleaning` | Is true from a request until the next acknowledgement. |
 | `monitor.baseline_flow()` | Returns the baseline, or none while it's being learned. |
+| `monitor.original_flow()` | Returns the flow of the membranes when they were new, or none until it's learned or entered. |
+| `monitor.enter_original_flow(flow)` | Replaces the original flow, or fails with `BadOriginal` unless it's finite and above zero. |
+| `monitor.recent_report(age)` | Returns one of the latest `reports_kept` (8) reports, or none. The newest has age 0. wear.stet describes each field of a `Report`. |
+| `monitor.is_replacement_advised()` | Is true while the latest two reports' baselines are both below the replacement fraction of the original. |
 | `monitor.screened_interval()`, `add(reading)`, `finish()` | Averages the readings that this monitor would accept, field by field. `finish` returns their `sample`, which is none if none was kept, and how many were `left_out`. Make a new one for a monitor with other settings. |
 | `Interval.new()`, `add(reading)`, `finish()` | Averages whatever it's given, so a stop or a faulty reading can spoil its `Sample`. |
 | `monitor.save()`, `Monitor.restore(saved)` | Saves a monitor with a checksum, and restores it. Do this across a restart, or a new monitor will take fouled membranes for clean ones. Saving uses the heap. |
+
+## Reports and replacement
+Each cleaning starts a fresh baseline, so requests alone never show lasting loss. The first baseline of a set of membranes is their original flow, unless you enter one, and each later baseline makes a report.
+
+```stet
+import plant/skidflow { Monitor, Sample, Settings }
+
+fn main() {
+  var monitor = Monitor.new(Settings {
+    reference_pressure: 10.0,
+    least_driving_pressure: 5.0,
+    baseline_samples: 1,
+    least_baseline_flow: 10.0,
+    trip_fraction: 0.9,
+    sustained_samples: 2,
+    hysteresis_samples: 48,
+    recovery_fraction: 0.95,
+    replacement_fraction: 0.8,
+  })
+
+  monitor.enter_original_flow(40.0)  // This is optional, and comes from commissioning records.
+  for permeate_flow in [39.0, 38.0, 31.0, 30.0] {
+    monitor.acknowledge_cleaning()  // Here an operator cleans before each sample.
+    outcome = monitor.observe(Sample {
+      feed_pressure: 12.0,
+      concentrate_pressure: 10.0,
+      permeate_pressure: 1.0,
+      permeate_flow,
+      celsius: 25.0,
+    })
+
+    // A report is made by the sample that completes a baseline.
+    is_completed = outcome is :learning(_) and monitor.baseline_flow() is not none
+    if is_completed and monitor.recent_report(0) is some(report) {
+      verdict = if report.is_poor { "fell short of {report.mark}" } else { "worked" }
+      Console.print("cleaning {report.number} {verdict}, at {report.share} of the original flow")
+    }
+  }
+
+  if monitor.is_replacement_advised() { Console.print("replace the membranes") }
+
+  monitor.acknowledge_replacement()  // Call this once an operator has replaced them, and save.
+}
+```
+
+This prints:
+
+```text
+cleaning 1 worked, at 0.95 of the original flow
+cleaning 2 fell short of 38, at 0.775 of the original flow
+cleaning 3 fell short of 38, at 0.75 of the original flow
+replace the membranes
+```
+
+A report's mark is the flow that the cleaning should have won back, which is the baseline before it. But after the first poor cleaning against a mark, that mark stays for one more try. A report's run is how many accepted samples were compared with the baseline before it, so runs that get shorter mean faster fouling. Neither advice nor a poor cleaning raises a cleaning request or holds one back.
+
+**Used membranes pass for new until an original is entered,** if you start a new monitor on them or restore an earlier release's save. Enter it normalized to the monitor's reference pressure and temperature, in the samples' unit of flow. For new membranes, enter it after acknowledging the replacement, which forgets any that's held.
+
+## Choosing the two fractions
+Each is 0 unless it's set. You still get reports then, but no cleaning is poor and replacement is never advised.
+- **`recovery_fraction`** says how much of its mark a cleaning has to win back. Set it above the trip fraction, or a cleaning that did nothing can pass. Keep it below 1 by more than baselines scatter, plus what a good cleaning usually leaves behind. With a trip fraction of 0.9, 0.95 is a fair start.
+- **`replacement_fraction`** is the share of the original flow below which the membranes aren't worth keeping. Take it from their maker's guidance, or from the least flow that the plant can do with. 0.8 is a fair start. It's what catches a slow slide, in which no one cleaning is poor.
+
+A report takes a complete baseline, so membranes that no longer pass `least_baseline_flow` get no report and no new advice.
 
 ## Choosing the two leasts
 Each is 0 unless it's set, which lets a stop, a start or a shut valve fool the monitor.
@@ -77,9 +146,11 @@ Each is 0 unless it's set, which lets a stop, a start or a shut valve fool the m
 **A valve that's shut under driving pressure for part of an interval still lowers its mean,** since low flow alone never leaves a reading out. That can spoil a baseline or count as low, so don't add readings while you know that the valve is shut. The same goes for a faulty sensor whose readings look possible.
 
 ## Saving
-Save after each acknowledgement, and after each sample before you act on its outcome. An earlier save has forgotten what came after it, and so could repeat a request within the window. If `restore` returns none, tell an operator, since a new monitor is only right for clean membranes.
+Save after each acknowledgement or entry of an original, and after each sample before you act on its outcome. An earlier save has forgotten what came after it, and so could repeat a request within the window. If `restore` returns none, tell an operator, since a new monitor is only right for clean membranes.
 
-`save` and `restore` take the place of `bytes.encode` and `bytes.try_decode`, which no longer take a `Monitor`. `restore` reads what earlier releases saved, with both leasts at 0. To set them, start a new monitor at the next cleaning. An earlier release can't read a new save.
+`save` and `restore` take the place of `bytes.encode` and `bytes.try_decode`, which no longer take a `Monitor`. A controller with a saved record of its own keeps a save's bytes in it.
+
+`restore` reads what every earlier release saved, with both fractions at 0 and no reports. That save's baseline, or else the next that's completed, counts as the first, and its run is counted from the restore. So its used membranes pass for new until an original is entered. A save from before the checksum has both leasts at 0 too. To set the fractions or the leasts, start a new monitor at the next cleaning, and enter the original in it. An earlier release can't read a new save.
 
 ## Normalizing
 Use one unit for all pressures, and any unit for flow. The temperature table runs from 0.0 to 45.0 °C, and follows the usual curve for polyamide membranes, which NOTES.md gives. **Check it against your membrane's data sheet.**
@@ -89,26 +160,30 @@ Use one unit for all pressures, and any unit for flow. The temperature table run
                                 × reference_pressure / net driving pressure
 
 ## What's proved
-These hold for any settings, for a new monitor or a restored one, and over any history of samples, cleanings and restarts. Once there's a baseline, a sample is low if its normalized flow is below the fraction of it, or is zero or less. Until then no sample is low, so a skid that passes less than the least flow for a baseline, or no water, after a cleaning raises no request.
-- At least `hysteresis_samples` accepted samples lie between two requests.
+These hold for any settings, for a new monitor or a restored one, and over any history of samples, cleanings, replacements, entered originals and restarts. A replacement counts as a cleaning in the rules on requests and baselines. Once there's a baseline, a sample is low if its normalized flow is below the fraction of it, or is zero or less. Until then no sample is low, so a skid that passes less than the least flow for a baseline, or no water, after a cleaning raises no request.
+- At least `hysteresis_samples` accepted samples lie between two requests, even with a replacement between them.
 - A request is raised exactly when the last `sustained_samples` accepted samples since a cleaning were all low, and there was no request in the last window. So a decline that lasts for that count and a window always leaves `needs_cleaning` set. That includes a skid that has enough driving pressure and passes a trickle or nothing, whatever the least flow for a baseline is.
 - `needs_cleaning` is true from a request until the next acknowledgement, and at no other time.
 - A sample is rejected if its net driving pressure is zero or less or is below the least, or its temperature is outside the table, and a rejected sample changes nothing. Any other is accepted, unless its net driving pressure is too small to tell from rounding (a millionth or less of one of its pressures or the reference pressure, or under 10⁻¹²), or its flow or any pressure, including those in the settings, is beyond ±10¹².
 - Pressures that cancel on the gauges, such as 0.4, 0.2 and 0.3, are rejected however they round. That's for pressures up to 10⁷ that are within 10⁻⁸ of what the gauges show, and a reference pressure of at least 0.1.
 - The flow in an outcome is finite, and is the formula above, worked out in F64s for that sample. It equals the raw flow at the reference conditions, and less raw flow at the same conditions never makes it greater. The outcome is `:learning` while there's no baseline, and after that `:normal` exactly when the sample isn't low.
 - There's a baseline as soon as `baseline_samples` accepted samples have had a normalized flow above zero and a measured flow of at least `least_baseline_flow`. It's finite, above zero, and between the least and the greatest of their normalized flows. No sample changes it after that, and an acknowledgement discards it.
+- Once there's an original, only entering another or a replacement changes it. Until then, it becomes the first baseline that's completed. An entry is refused exactly when it isn't finite and above zero, and then changes nothing.
+- Each complete baseline but the first since a replacement makes exactly one report, with the next number and the mark and run described above. It's poor exactly when its baseline is below the recovery fraction of its mark, and so never if it won back the whole mark. Numbers and runs stop at 2⁶³ − 1.
+- A report stays as it was made until it's the ninth newest or there's a replacement, but for its share, which is always its baseline over the original now held.
+- Replacement is advised exactly when the last two reports since a replacement are both below the replacement fraction of the original now held. So it's never advised if the last cleaning won back the whole original.
 - The lookup's index is within the table, and the factor is that of the nearest tenth of a degree. Within 10⁻⁷ °C of halfway, the proof allows either neighbor. Warmer rows have smaller factors.
 - A save always comes back exactly as it was. It never comes back with one byte changed, cut short or with bytes added at its end, even as an earlier release's save.
 - An `Interval`'s mean is the sum of its readings over their count, field by field. The count stops at 2⁶³ − 1.
 - A screened interval leaves out and counts exactly the readings that its monitor rejects, and they have no effect on its sample. That's an `Interval`'s mean of the rest, except that it has the last one's pressures if the mean's driving pressure is below the least. So it never has too little.
-- No call of a `Monitor` or of either kind of interval panics. `observe`, `add` and `finish` always end, and neither they nor an acknowledgement ever allocate or free.
+- No call of a `Monitor` or of either kind of interval panics. `observe`, `add` and `finish` always end, and they never allocate or free. Nor does an acknowledgement, entering an original, or reading the original, a report or the advice.
 
 ## Where the proofs stop
-- A restart in a history restores the very latest state. For a monitor that's restored from other bytes, the rules run from what those bytes say about its settings, baseline, low run and window.
+- A restart in a history restores the very latest state. For a monitor that's restored from other bytes, the rules run from what those bytes say about its settings, baseline, low run, window, original, mark, run and reports.
 - The no-heap claims are checked for a native build of this package, and of the program in test/importer.sh. To check your own build, put `claim never allocates` and `claim never frees` on your function that calls it. They aren't checked for JavaScript.
 
 ## What's checked at run time
-Restoring tests a save's size and CRC-32, which catch nearly all wider damage too, but not a forgery. It also refuses a value that's out of range, such as a baseline that isn't finite and above zero. An earlier release's save has no checksum, so damage that leaves its values in range isn't noticed, and can hide fouling or raise false requests.
+Restoring tests a save's size and CRC-32, which catch nearly all wider damage too, but not a forgery. It also refuses a value that's out of range, such as a baseline that isn't finite and above zero. A save from before the checksum has none, so damage that leaves its values in range isn't noticed, and can hide fouling or raise false requests.
 
 ## What's only tested
 - That the table follows the membrane makers' curve. Each row is compared with a second formula, and four with published factors that were written from memory.
@@ -117,4 +192,4 @@ Restoring tests a save's size and CRC-32, which catch nearly all wider damage to
 - That a temperature halfway between two tenths rounds up.
 - Which reason is given for a rejected sample or a refused setting.
 - That a save is refused if it's lost its start, or has a byte added before its end.
-- That a monitor saved by an earlier release is still restored, with both leasts at 0.
+- That a monitor saved by an earlier release is still restored, with the settings that it lacks at 0, no reports, and its baseline as the first.

@@ -1,6 +1,6 @@
 #!/bin/sh
 # Adds the package to a new program, as a user would. The package's own no-heap claims are only
-# checked for its own build, so this checks them in the program's too, and runs README.md's example.
+# checked for its own build, so this checks them in the program's too, and runs README.md's examples.
 set -eu
 
 package=$PWD
@@ -14,9 +14,19 @@ cat added.txt
 grep -q 'added to deps' added.txt
 if grep -q -i -E 'unproved|panic' added.txt; then exit 1; fi
 
-sed -n '/^```stet$/,/^```$/p' "$package/README.md" | grep -v '^```' > src/main.stet
+# Prints README.md's Nth block in a language.
+block() {
+  awk -v fence='```'"$1" -v n="$2" '/^```/ { on = $0 == fence && ++seen == n; next } on' \
+    "$package/README.md"
+}
+
+block stet 1 > src/main.stet
 stet build src/main.stet --dev -o example
 test "$(./example)" = 'clean the membranes: flow is down to 34'
+
+block stet 2 > src/main.stet
+stet build src/main.stet --dev -o example
+test "$(./example)" = "$(block text 1)"
 
 # A controller can't write a save that has no checksum.
 cat > src/main.stet <<'END'
@@ -50,6 +60,16 @@ fn handle(
   if screened.finish().sample is some(sample) { _ = monitor.observe(sample) }
 }
 
+fn is_worn(edit monitor: Monitor, original: F64, is_replaced: Bool) -> Bool {
+  claim never allocates
+  claim never frees
+  claim never panics
+
+  if is_replaced { monitor.acknowledge_replacement() }
+  if monitor.original_flow() is none { monitor.enter_original_flow(original) catch _ {} }
+  monitor.is_replacement_advised() or (monitor.recent_report(0)?.is_poor else false)
+}
+
 fn main() {
   var interval = Interval.new()
   var monitor = Monitor.new(Settings {
@@ -71,6 +91,7 @@ fn main() {
     }
 
     handle(edit monitor, edit interval, edit screened, reading, arg.size == 0)
+    Console.print("{is_worn(edit monitor, reading.permeate_flow, arg.size == 1)}")
   }
 
   Console.print("{monitor.needs_cleaning}")

@@ -1,6 +1,5 @@
 // Remembers what one set of membranes has passed, and judges each of their cleanings.
 
-import arrays
 import bytes { Bytes }
 
 pub const reports_kept = 8
@@ -81,9 +80,7 @@ pub fn Wear.add_baseline(edit self, baseline: Flow) {
 
   number = one_more(@cleanings[0]?.number else 0)
   is_poor = baseline < @recovery_fraction * mark
-  newest = Cleaning { number, baseline, mark, is_poor, run }
-  earlier = @cleanings
-  @cleanings = arrays.filled_by(age => if age == 0 { newest } else { earlier[age - 1] })
+  @cleanings = with_newest(@cleanings, Cleaning { number, baseline, mark, is_poor, run })
 
   // Cleaning again is held to the same standard, but only once, since the loss may be lasting.
   @is_second_try = is_poor and not @is_second_try
@@ -102,6 +99,13 @@ pub fn Wear.is_worn_out(self) -> Bool {
     (@original, @cleanings[0], @cleanings[1]) else return false
   limit = @replacement_fraction * original
   latest.baseline < limit and previous.baseline < limit
+}
+
+// The oldest is dropped.
+fn with_newest(earlier: [Cleaning?; reports_kept], newest: Cleaning) -> [Cleaning?; reports_kept] {
+  var cleanings = [some(newest); reports_kept]
+  for age in 1..reports_kept { cleanings[age] = earlier[age - 1] }
+  cleanings
 }
 
 // Like an Interval's count, these stop rather than overflow.

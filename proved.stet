@@ -51,20 +51,15 @@ pub fn a_resized_save_is_refused(monitor: Monitor, other: [u8]) -> Bool {
   if is_cut or is_extended { Monitor.restore(other) is none } else { true }
 }
 
-// A monitor that was saved partway through a window counts as that far from its last request.
-fn samples_since_request(start: Monitor) -> i128 {
-  start.trip.hysteresis_samples - start.trip.window_left
-}
-
 // A whole window of accepted samples lies between any two requests.
 pub fn requests_are_a_window_apart(start: Monitor, events: [Event]) -> Bool {
   claim succeeds and result
 
   window = start.trip.hysteresis_samples
-  var monitor = start, since_request = samples_since_request(start)
+  var monitor = start, since_request = i128(start.trip.since_request)
   for event in events {
     invariant monitor.trip.hysteresis_samples == window
-    invariant since_request + monitor.trip.window_left >= window
+    invariant since_request >= monitor.trip.since_request
 
     match apply(edit monitor, event) else continue {
       :rejected(_) => {}
@@ -86,13 +81,13 @@ pub fn requests_follow_sustained_declines(start: Monitor, events: [Event]) -> Bo
 
   (sustained, window) = (start.trip.sustained_samples, start.trip.hysteresis_samples)
   var monitor = start, low_run = i128(start.trip.low_run)
-  var since_request = samples_since_request(start)
+  var since_request = i128(start.trip.since_request)
   for event in events {
     invariant monitor.trip.sustained_samples == sustained
     invariant monitor.trip.hysteresis_samples == window
     invariant monitor.trip_fraction == start.trip_fraction
-    invariant monitor.trip.low_run == min(low_run, sustained)
-    invariant monitor.trip.window_left == max(window - since_request, 0)
+    invariant monitor.trip.low_run == min(low_run, Int.max_value())
+    invariant monitor.trip.since_request == min(since_request, Int.max_value())
 
     if event is :cleaning | :replacement { low_run = 0 }
     baseline = monitor.baseline_flow()
@@ -126,7 +121,7 @@ pub fn lasting_declines_are_never_missed(start: Monitor, events: [Event]) -> Boo
     invariant monitor.trip.low_run >= min(low_run, sustained)
     invariant monitor.needs_cleaning
       or low_run < sustained
-      or low_run + monitor.trip.window_left < sustained + window
+      or low_run - sustained < min(window, monitor.trip.since_request)
 
     if event is :cleaning | :replacement { low_run = 0 }
     baseline = monitor.baseline_flow()

@@ -14,7 +14,7 @@ import ./normalizer { Normalizer }
 import ./sample
 import ./screened
 import ./settings
-import ./trip { Trip }
+import ./trip { Trip, TripV1 }
 import ./wear { Flow, Fraction, Wear }
 
 pub type Sample = sample.Sample
@@ -62,14 +62,53 @@ pub type Monitor {
 // This isn't pub, so that nothing but `save` writes a monitor, and every save has a checksum.
 Monitor is Bytes {
   is_saved = true
+  version = 3
+
+  fn upgrade(take old: MonitorV2) -> Monitor {
+    // Unless a request stands, there's been none since the baseline was started.
+    compared = if old.baseline.flow() is none { 0 } else { old.wear.run }
+    quiet_samples = if old.needs_cleaning {
+      0
+    } else {
+      old.baseline.learned.saturating_add(compared)
+    }
+
+    limit = old.trip_fraction * old.baseline.mean
+
+    Monitor {
+      normalizer: old.normalizer,
+      baseline: old.baseline,
+      least_baseline_flow: old.least_baseline_flow,
+      trip_fraction: old.trip_fraction,
+      trip: old.trip.upgraded(limit, quiet_samples),
+      wear: old.wear,
+      needs_cleaning: old.needs_cleaning,
+    }
+  }
+}
+
+// A monitor as the release before adjustments saved it.
+type MonitorV2 {
+  normalizer: Normalizer,
+  baseline: Baseline,
+  least_baseline_flow: F64,
+  trip_fraction: F64,
+  trip: TripV1,
+  wear: Wear,
+  needs_cleaning: Bool,
+} where 0.0 <= least_baseline_flow < F64.infinity(), 0.0 < trip_fraction <= 1.0
+  claim if @baseline.flow() is not none { @wear.mark is not none }
+
+MonitorV2 is Bytes {
+  is_saved = true
   version = 2
 
   // An earlier release only knew its latest baseline, so that has to count as the first.
-  fn upgrade(take old: MonitorV1) -> Monitor {
+  fn upgrade(take old: MonitorV1) -> MonitorV2 {
     var membranes = Wear.new(recovery_fraction: 0.0, replacement_fraction: 0.0)
     if old.baseline.flow() is some(first) { membranes.add_baseline(first) }
 
-    Monitor {
+    MonitorV2 {
       normalizer: old.normalizer,
       baseline: old.baseline,
       least_baseline_flow: old.least_baseline_flow,
@@ -87,7 +126,7 @@ type MonitorV1 {
   baseline: Baseline,
   least_baseline_flow: F64 = 0.0,  // Saves from before the checksum don't have it.
   trip_fraction: F64,
-  trip: Trip,
+  trip: TripV1,
   needs_cleaning: Bool,
 } where 0.0 <= least_baseline_flow < F64.infinity(), 0.0 < trip_fraction <= 1.0
 
@@ -125,7 +164,7 @@ pub fn Monitor.new(chosen: Settings) -> Monitor fails BadSetting {
   claim if succeeds {
     result.baseline.learned == 0
       and result.trip.low_run == 0
-      and result.trip.window_left == 0
+      and result.trip.since_request == Int.max_value()
       and not result.needs_cleaning
       and result.original_flow() is none
   }
@@ -189,7 +228,7 @@ pub fn Monitor.observe(edit self, reading: Sample) -> Outcome {
     // A shut valve can still pass a trickle, which would drag the baseline down and hide fouling.
     if reading.permeate_flow >= @least_baseline_flow { @baseline.learn(flow) }
     if @baseline.flow() is some(completed) { @wear.add_baseline(completed) }
-    _ = @trip.count(is_low: false)  // The hysteresis window runs on while a baseline is learned.
+    _ = @trip.count(none)  // The hysteresis window runs on while a baseline is learned.
     return :learning(flow)
   }
 
@@ -197,7 +236,7 @@ pub fn Monitor.observe(edit self, reading: Sample) -> Outcome {
 
   // A tiny fraction of a tiny baseline rounds to zero, and no flow at all still has to be low.
   is_low = flow < @trip_fraction * clean_flow or flow <= 0.0
-  if @trip.count(is_low) {
+  if @trip.count(if is_low { flow } else { none }) {
     @needs_cleaning = true
     return :cleaning_request(flow)
   }

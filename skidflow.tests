@@ -133,29 +133,42 @@ test "a restart keeps the baseline, the low run and the window" {
   }
 }
 
-// Returns a save's contents as an earlier release wrote them, or as this one does.
-fn contents(monitor: Monitor, is_older: Bool) -> List<u8> {
-  if not is_older { return bytes.encode(monitor) }
-  Monitor { normalizer, baseline, least_baseline_flow, trip_fraction, trip, needs_cleaning, .. } =
-    monitor
+// Returns a save's contents in one of its three versions, for a monitor that's seen no low sample.
+fn contents(monitor: Monitor, version: Int) -> List<u8> {
+  if version == 3 { return bytes.encode(monitor) }
+  Monitor { normalizer, baseline, least_baseline_flow, trip_fraction, needs_cleaning, .. } = monitor
+  Trip { sustained_samples, hysteresis_samples, .. } = monitor.trip
+  older_trip = TripV1 { sustained_samples, hysteresis_samples, low_run: 0, window_left: 0 }
+  if version == 2 {
+    return bytes.encode(MonitorV2 {
+      normalizer,
+      baseline,
+      least_baseline_flow,
+      trip_fraction,
+      trip: older_trip,
+      wear: monitor.wear,
+      needs_cleaning,
+    })
+  }
+
   bytes.encode(MonitorV1 {
     normalizer,
     baseline,
     least_baseline_flow,
     trip_fraction,
-    trip,
+    trip: older_trip,
     needs_cleaning,
   })
 }
 
 // An older save has no checksum, so it relies on what these four check in a save's contents.
 test "a saved monitor that's cut short is refused" {
-  saved = contents(monitor_with_baseline(), is_older: each(true, false))
+  saved = contents(monitor_with_baseline(), version: each(1..=3))
   for size in 0..saved.size { expect bytes.try_decode<Monitor>(saved[..size]) is none }
 }
 
 test "a saved monitor whose trip fraction is out of range is refused" {
-  saved = contents(monitor_with_baseline(), is_older: each(true, false))
+  saved = contents(monitor_with_baseline(), version: each(1..=3))
   damaged = saved.replace(F64(0.75).bits().le_bytes(), F64(75.0).bits().le_bytes())
   expect damaged != saved and bytes.try_decode<Monitor>(damaged) is none
 }
@@ -163,14 +176,14 @@ test "a saved monitor whose trip fraction is out of range is refused" {
 test "a saved monitor whose baseline isn't finite and above zero is refused" {
   var half_learned = Monitor.new(usual)
   _ = half_learned.observe_flow(40.0)
-  saved = contents(each(monitor_with_baseline(), half_learned), is_older: each(true, false))
+  saved = contents(each(monitor_with_baseline(), half_learned), version: each(1..=3))
   bad = each(-40.0, 0.0, -0.0, F64.nan(), F64.infinity(), -F64.infinity())
   damaged = saved.replace(F64(40.0).bits().le_bytes(), bad.bits().le_bytes())
   expect damaged != saved and bytes.try_decode<Monitor>(damaged) is none
 }
 
 test "whichever saved bit flips, the monitor is refused or still notices a skid with no flow" {
-  saved = contents(monitor_with_baseline(), is_older: each(true, false))
+  saved = contents(monitor_with_baseline(), version: each(1..=3))
   for bit in 0..saved.size * 8 {
     var damaged = copy saved
     damaged[bit / 8] ^= 1 << (bit % 8)

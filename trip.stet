@@ -1,44 +1,87 @@
 // Decides when a run of low samples raises a cleaning request. It only sees accepted samples.
 
 import bytes { Bytes }
+import ./wear { Count, one_more }
 
+// What it remembers of the samples doesn't depend on its settings, so those can change at any time.
 pub type Trip {
   pub readonly sustained_samples: Int,
   pub readonly hysteresis_samples: Int,
 
-  // How many samples in a row have been low. It stops at sustained_samples, so it can't overflow.
-  pub readonly low_run: Int,
+  // How many samples in a row have been low.
+  pub readonly low_run: Count,
 
-  // How many more samples have to pass before there can be another request.
-  pub readonly window_left: Int,
-}
-  where sustained_samples >= 1,
-    0 <= low_run <= sustained_samples,
-    0 <= window_left <= hysteresis_samples
+  // The highest of their flows, or 0 if none is above that.
+  pub readonly highest_low: F64,
+
+  // How many samples have passed since the last request. Before the first, it's the largest Int,
+  // which no window exceeds.
+  pub readonly since_request: Count,
+} where sustained_samples >= 1, hysteresis_samples >= 0, 0.0 <= highest_low < F64.infinity()
 
 pub Trip is Bytes
 
 pub fn Trip.new(sustained_samples: Int, hysteresis_samples: Int) -> Trip {
   require sustained_samples >= 1, hysteresis_samples >= 0
 
-  Trip { sustained_samples, hysteresis_samples, low_run: 0, window_left: 0 }
+  Trip {
+    sustained_samples,
+    hysteresis_samples,
+    low_run: 0,
+    highest_low: 0.0,
+    since_request: Int.max_value(),
+  }
 }
 
-// Counts a sample, and returns whether it raises a request.
-pub fn Trip.count(edit self, is_low: Bool) -> Bool {
-  claim result == (is_low and old @low_run + 1 >= @sustained_samples and old @window_left == 0)
+// Counts a sample, given its flow if it's low, and returns whether it raises a request.
+pub fn Trip.count(edit self, low_flow: F64?) -> Bool {
+  proved require if low_flow is some(flow) { flow.is_finite() }
+  claim result
+    == (low_flow is not none
+      and old @low_run + 1 >= @sustained_samples
+      and old @since_request >= @hysteresis_samples)
 
-  if not is_low { @low_run = 0 } else if @low_run < @sustained_samples { @low_run += 1 }
-
-  if @window_left > 0 {
-    @window_left -= 1
-    return false
+  if low_flow is some(flow) {
+    @low_run = one_more(@low_run)
+    if flow > @highest_low { @highest_low = flow }
+  } else {
+    @forget_low_run()
   }
 
-  if @low_run < @sustained_samples { return false }
-  @window_left = @hysteresis_samples
-  true
+  is_due = @low_run >= @sustained_samples and @since_request >= @hysteresis_samples
+  @since_request = if is_due { 0 } else { one_more(@since_request) }
+  is_due
 }
 
 // The window keeps running, so that a cleaning can't bring two requests closer together.
-pub fn Trip.forget_low_run(edit self) { @low_run = 0 }
+pub fn Trip.forget_low_run(edit self) {
+  @low_run = 0
+  @highest_low = 0.0
+}
+
+// A trip as the releases before adjustments saved it.
+pub data TripV1 { sustained_samples: Int, hysteresis_samples: Int, low_run: Int, window_left: Int }
+  where sustained_samples >= 1,
+    0 <= low_run <= sustained_samples,
+    0 <= window_left <= hysteresis_samples
+
+pub TripV1 is Bytes
+
+// Where the save doesn't say, this assumes what can't raise a request too soon: that its low flows
+// were only just below `limit`, and its last request was as recent as it could have been. There was
+// none in the last `quiet_samples`.
+pub fn TripV1.upgraded(self, limit: F64, quiet_samples: Count) -> Trip {
+  proved require 0.0 <= limit < F64.infinity()
+
+  Trip {
+    sustained_samples: @sustained_samples,
+    hysteresis_samples: @hysteresis_samples,
+    low_run: @low_run,
+    highest_low: if @low_run > 0 { limit.nextafter(0.0) } else { 0.0 },
+    since_request: if @window_left > 0 {
+      @hysteresis_samples - @window_left
+    } else {
+      max(@hysteresis_samples, quiet_samples)
+    },
+  }
+}

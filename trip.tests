@@ -4,7 +4,8 @@ fn play(sustained: Int, window: Int, script: Str) -> Text {
   var trip = Trip.new(sustained, window), out = ""
   for step in script.chars {
     if step == 'C' { trip.forget_low_run() }
-    out.push_char(if step != 'C' and trip.count(step == 'L') { '!' } else { step })
+    low_flow = if step == 'L' { some(30.0) } else { none }
+    out.push_char(if step != 'C' and trip.count(low_flow) { '!' } else { step })
   }
 
   out

@@ -109,6 +109,6 @@ fn with_newest(earlier: [Cleaning?; reports_kept], newest: Cleaning) -> [Cleanin
 }
 
 // Like an Interval's count, these stop rather than overflow.
-fn one_more(count: Count) -> Count {
+pub fn one_more(count: Count) -> Count {
   if count < Int.max_value() { count + 1 } else { count }
 }

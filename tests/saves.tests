@@ -95,6 +95,18 @@ test "a save that's written partway over an older one is refused" {
   }
 }
 
+// An earlier save can't say that there's never been a request, so it's compared with today's once
+// both have had one. This returns the save after some flows that end in it.
+fn at_request(take monitor: Monitor, flows: [F64]) -> List<u8> {
+  for flow in flows {
+    expect not monitor.needs_cleaning
+    _ = monitor.observe(running(flow))
+  }
+
+  expect monitor.needs_cleaning
+  monitor.save()
+}
+
 // This is what save_with_one_low gave in the first release that had a checksum.
 const first_with_checksum = "534b46327d00000000000000861d05431e7e43ba75819c17f7e2cdccccccccccec3f"
   + "00848f2bf03590381488010200183083f63b8ab7d1c804e20000000000004440048498480f752d8525a6e2000000"
@@ -108,8 +120,8 @@ test "the first saves that had a checksum are still restored" {
   expect declining.observe(running(28.0)) == :cleaning_request(28.0)
 
   // Its run starts at the restore. So once its low run ends, it's as if it never saw that sample.
-  _ = monitor.observe(running(40.0))
-  expect monitor.save() == after([40.0, 40.0, 40.0, 40.0, 40.0]).save()
+  flows = [40.0, 28.0, 28.0]
+  expect at_request(monitor, flows) == at_request(after([40.0, 40.0, 40.0, 40.0]), flows)
 }
 
 // The release before reports wrote these two, with the wearing settings less their fractions. This
@@ -152,6 +164,34 @@ const first_with_reports = "534b4632df000000000000008800001d05431e7e43ba75819c22
   + "d2780610"
 
 test "the first saves that had reports are still restored" {
-  expect Monitor.restore(from_hex(first_with_reports)) is some(monitor)
-    and monitor.save() == save_with_a_report()
+  monitor = Monitor.restore(from_hex(first_with_reports)) else panic("it doesn't read back")
+  todays = Monitor.restore(save_with_a_report()) else panic("it doesn't read back")
+  flows = [30.0, 20.0, 20.0]
+  expect at_request(monitor, flows) == at_request(todays, flows)
+}
+
+// The release before adjustments wrote these two, with the wearing settings. This one had learned
+// 40, and seen five flows of 30, so its request was three samples ago.
+const in_window = "534b4632c1000000000000008800001d05431e7e43ba75819c22c417f702e2cdccccccccccec3f01"
+  + "848f2bf035903814880202182d183083f63b8ab7d1c802e20000000000004440028498480f752d8525a6e200000000"
+  + "00001440e2000000000000f03fe20000000000000040e20000000000002440875922da2307645e672593099ccbb1e2"
+  + "0000000000004440e2000000000000444005e2666666666666ee3fe29a9999999999e93f0068e0e0e0e0e0e0e0e0e2"
+  + "0000000000002440a6ef7d3e"
+
+// This one had seen 100 flows of 40, and one of 35.
+const quiet = "534b4632c1000000000000008800001d05431e7e43ba75819c22c417f702e2cdccccccccccec3f00848f"
+  + "2bf03590381488010200183083f63b8ab7d1c802e20000000000004440028498480f752d8525a6e200000000000014"
+  + "40e2000000000000f03fe20000000000000040e20000000000002440875922da2307645e672593099ccbb1e2000000"
+  + "0000004440e200000000000044401863e2666666666666ee3fe29a9999999999e93f0068e0e0e0e0e0e0e0e0e20000"
+  + "000000002440a84cd3d9"
+
+test "a save from before adjustments has the rest of its window to wait for" {
+  var monitor = Monitor.restore(from_hex(in_window)) else panic("it doesn't read back")
+  for _ in 0..45 { expect monitor.observe(running(30.0)) == :low(30.0) }
+  expect monitor.observe(running(30.0)) == :cleaning_request(30.0)
+}
+
+test "a save from before adjustments keeps its low run" {
+  var monitor = Monitor.restore(from_hex(quiet)) else panic("it doesn't read back")
+  expect monitor.observe(running(35.0)) == :cleaning_request(35.0)
 }

@@ -1,5 +1,5 @@
 import ./sample { Sample }
-import ./settings { Settings }
+import ./settings { AlarmSettings, Settings }
 
 pub const usual = Settings {
   reference_pressure: 10.0,
@@ -34,6 +34,14 @@ pub const brackish = Settings {
 pub const wearing = Settings {
   ..brackish,
   baseline_samples: 2,
+  recovery_fraction: 0.95,
+  replacement_fraction: 0.8,
+}
+
+pub const wearing_alarms = AlarmSettings {
+  trip_fraction: 0.9,
+  sustained_samples: 2,
+  hysteresis_samples: 48,
   recovery_fraction: 0.95,
   replacement_fraction: 0.8,
 }

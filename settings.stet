@@ -37,6 +37,34 @@ pub data Settings {
   replacement_fraction: F64 = 0.0,
 }
 
+// The settings that can be adjusted on a running monitor. Each means what it does in Settings. None
+// has a default, so that leaving one out can't reset it.
+pub data AlarmSettings {
+  trip_fraction: F64,
+  sustained_samples: Int,
+  hysteresis_samples: Int,
+  recovery_fraction: F64,
+  replacement_fraction: F64,
+}
+
+pub fn Settings.alarms(self) -> AlarmSettings {
+  AlarmSettings {
+    trip_fraction: @trip_fraction,
+    sustained_samples: @sustained_samples,
+    hysteresis_samples: @hysteresis_samples,
+    recovery_fraction: @recovery_fraction,
+    replacement_fraction: @replacement_fraction,
+  }
+}
+
+pub fn AlarmSettings.check(self) fails BadSetting {
+  if not (0.0 < @trip_fraction <= 1.0) { fail :trip_fraction }
+  if @sustained_samples < 1 { fail :sustained_samples }
+  if @hysteresis_samples < 0 { fail :hysteresis_samples }
+  if not (0.0 <= @recovery_fraction <= 1.0) { fail :recovery_fraction }
+  if not (0.0 <= @replacement_fraction <= 1.0) { fail :replacement_fraction }
+}
+
 // Each case is named after the field that's wrong.
 pub table BadSetting     | requirement: Str {
   reference_pressure     | "finite and above 0"

@@ -15,13 +15,14 @@ import ./sample
 import ./screened
 import ./settings
 import ./trip { Trip, TripV1 }
-import ./wear { Flow, Fraction, Wear }
+import ./wear { Flow, Wear }
 
 pub type Sample = sample.Sample
 pub type Interval = sample.Interval
 pub type ScreenedInterval = screened.ScreenedInterval
 pub type Average = screened.Average
 pub type Settings = settings.Settings
+pub type AlarmSettings = settings.AlarmSettings
 pub type BadSetting = settings.BadSetting
 pub type Rejection = normalizer.Rejection
 pub type Report = wear.Report
@@ -172,11 +173,7 @@ pub fn Monitor.new(chosen: Settings) -> Monitor fails BadSetting {
   flow_normalizer = Normalizer.new(chosen)
   if chosen.baseline_samples < 1 { fail :baseline_samples }
   if not (0.0 <= chosen.least_baseline_flow < F64.infinity()) { fail :least_baseline_flow }
-  if not (0.0 < chosen.trip_fraction <= 1.0) { fail :trip_fraction }
-  if chosen.sustained_samples < 1 { fail :sustained_samples }
-  if chosen.hysteresis_samples < 0 { fail :hysteresis_samples }
-  recovery_fraction = Fraction.of(chosen.recovery_fraction) else fail :recovery_fraction
-  replacement_fraction = Fraction.of(chosen.replacement_fraction) else fail :replacement_fraction
+  chosen.alarms().check()
 
   Monitor {
     normalizer: flow_normalizer,
@@ -184,7 +181,7 @@ pub fn Monitor.new(chosen: Settings) -> Monitor fails BadSetting {
     least_baseline_flow: chosen.least_baseline_flow,
     trip_fraction: chosen.trip_fraction,
     trip: Trip.new(chosen.sustained_samples, chosen.hysteresis_samples),
-    wear: Wear.new(recovery_fraction, replacement_fraction),
+    wear: Wear.new(chosen.recovery_fraction, chosen.replacement_fraction),
     needs_cleaning: false,
   }
 }
@@ -245,12 +242,49 @@ pub fn Monitor.observe(edit self, reading: Sample) -> Outcome {
 }
 
 // Returns an empty interval that averages only the readings that this monitor would accept. It goes
-// by the settings alone, so it can be kept for as long as they are.
+// only by settings that can't be adjusted, so it can be kept for as long as the monitor is.
 pub fn Monitor.screened_interval(self) -> ScreenedInterval {
   claim never allocates
   claim never panics
 
   ScreenedInterval.new(@normalizer)
+}
+
+// The five settings that `adjust` can change, as they're now in use.
+pub fn Monitor.alarm_settings(self) -> AlarmSettings {
+  claim never allocates
+  claim never frees
+  claim never panics
+
+  AlarmSettings {
+    trip_fraction: @trip_fraction,
+    sustained_samples: @trip.sustained_samples,
+    hysteresis_samples: @trip.hysteresis_samples,
+    recovery_fraction: @wear.recovery_fraction,
+    replacement_fraction: @wear.replacement_fraction,
+  }
+}
+
+// Takes all five values, or none if one is refused. They apply from the next sample, and to the
+// advice at once.
+pub fn Monitor.adjust(edit self, chosen: AlarmSettings) fails BadSetting {
+  claim never allocates
+  claim never frees
+  claim never panics
+  claim succeeds
+    == (0.0 < chosen.trip_fraction <= 1.0
+      and chosen.sustained_samples >= 1
+      and chosen.hysteresis_samples >= 0
+      and 0.0 <= chosen.recovery_fraction <= 1.0
+      and 0.0 <= chosen.replacement_fraction <= 1.0)
+
+  claim if succeeds { identical(@alarm_settings(), chosen) }
+  claim if fails or identical(chosen, (old self).alarm_settings()) { identical(self, old self) }
+
+  chosen.check()
+  @trip_fraction = chosen.trip_fraction
+  @trip.adjust(chosen.sustained_samples, chosen.hysteresis_samples)
+  @wear.adjust(chosen.recovery_fraction, chosen.replacement_fraction)
 }
 
 // Starts a fresh baseline, whether or not a cleaning was requested.

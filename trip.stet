@@ -33,6 +33,13 @@ pub fn Trip.new(sustained_samples: Int, hysteresis_samples: Int) -> Trip {
   }
 }
 
+pub fn Trip.adjust(edit self, sustained_samples: Int, hysteresis_samples: Int) {
+  require sustained_samples >= 1, hysteresis_samples >= 0
+
+  @sustained_samples = sustained_samples
+  @hysteresis_samples = hysteresis_samples
+}
+
 // Counts a sample, given its flow if it's low, and returns whether it raises a request.
 pub fn Trip.count(edit self, low_flow: F64?) -> Bool {
   proved require if low_flow is some(flow) { flow.is_finite() }

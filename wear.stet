@@ -54,6 +54,11 @@ pub fn Wear.new(recovery_fraction: Fraction, replacement_fraction: Fraction) -> 
   Wear { recovery_fraction, replacement_fraction }
 }
 
+pub fn Wear.adjust(edit self, recovery_fraction: Fraction, replacement_fraction: Fraction) {
+  @recovery_fraction = recovery_fraction
+  @replacement_fraction = replacement_fraction
+}
+
 pub fn Wear.enter_original(edit self, flow: Flow) { @original = flow }
 
 // Counts a sample that was compared with the baseline.

@@ -28,3 +28,19 @@ pub fn reports(monitor: Monitor) -> List<Report> {
   for age in 0..reports_kept { found.push(monitor.recent_report(age) else break) }
   found
 }
+
+// Gives a sample for each flow, and returns a dot for each that's normal, an L for each that's low
+// and a ! for each request.
+pub fn outcomes(edit monitor: Monitor, flows: [F64]) -> Text {
+  var seen = ""
+  for flow in flows {
+    seen.add(match monitor.observe(running(flow)) {
+      :normal(_) => "."
+      :low(_) => "L"
+      :cleaning_request(_) => "!"
+      :learning(_) | :rejected(_) => panic("it wasn't compared with a baseline")
+    })
+  }
+
+  seen
+}

@@ -231,8 +231,12 @@ pub fn Monitor.observe(edit self, reading: Sample) -> Outcome {
 
   @wear.count_sample()
 
-  // A tiny fraction of a tiny baseline rounds to zero, and no flow at all still has to be low.
-  is_low = flow < @trip_fraction * clean_flow or flow <= 0.0
+  // The trip fraction may have been lowered since the last sample. Flows that it now allows mustn't
+  // help to raise a request.
+  limit = @trip_fraction * clean_flow
+  if not is_below(@trip.highest_low, limit) { @trip.forget_low_run() }
+
+  is_low = is_below(flow, limit)
   if @trip.count(if is_low { flow } else { none }) {
     @needs_cleaning = true
     return :cleaning_request(flow)
@@ -240,6 +244,9 @@ pub fn Monitor.observe(edit self, reading: Sample) -> Outcome {
 
   if is_low { :low(flow) } else { :normal(flow) }
 }
+
+// A tiny fraction of a tiny baseline rounds to zero, and no flow at all still has to be low.
+fn is_below(flow: F64, limit: F64) -> Bool { flow < limit or flow <= 0.0 }
 
 // Returns an empty interval that averages only the readings that this monitor would accept. It goes
 // only by settings that can't be adjusted, so it can be kept for as long as the monitor is.

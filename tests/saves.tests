@@ -1,9 +1,9 @@
 // A damaged save mustn't be restored, and a sound one must.
 
 import codec
-import skidflow { Monitor, Report }
-import ../fixtures { brackish, gauged, running }
-import ./steps { after_baselines, clean_to, reports }
+import skidflow { AlarmSettings, Monitor, Report }
+import ../fixtures { brackish, gauged, running, wearing_alarms }
+import ./steps { after_baselines, clean_to, learn, outcomes, reports }
 
 fn after(flows: [F64]) -> Monitor {
   var monitor = Monitor.new(brackish)
@@ -13,6 +13,10 @@ fn after(flows: [F64]) -> Monitor {
 
 fn save_with_one_low() -> List<u8> { after([40.0, 40.0, 40.0, 40.0, 28.0]).save() }
 fn from_hex(hex: Str) -> List<u8> { codec.from_hex(hex) else panic("it isn't hex") }
+
+fn restored(hex: Str) -> Monitor {
+  Monitor.restore(from_hex(hex)) else panic("it doesn't read back")
+}
 
 test "a restored monitor has its settings, baseline and low run" {
   var monitor = Monitor.restore(save_with_one_low()) else panic("it doesn't read back")
@@ -79,7 +83,7 @@ const older = "851d05431e7e43ba75819ce2cdccccccccccec3f01848f2bf0359038148802021
   + "2440"
 
 test "a save from before the checksum is restored, with both leasts at 0" {
-  var monitor = Monitor.restore(from_hex(older)) else panic("it doesn't read back")
+  var monitor = restored(older)
   expect monitor.baseline_flow() == 40.0 and monitor.needs_cleaning
   expect monitor.observe(gauged(8.5, 7.0, 1.0, 19.0)) is :normal(_)
   for _ in 0..2 { expect monitor.observe(running(28.0)) == :low(28.0) }
@@ -113,7 +117,7 @@ const first_with_checksum = "534b46327d00000000000000861d05431e7e43ba75819c17f7e
   + "0000001440e2000000000000f03fe20000000000000040e20000000000002440e200000000000024404405614f"
 
 test "the first saves that had a checksum are still restored" {
-  var monitor = Monitor.restore(from_hex(first_with_checksum)) else panic("it doesn't read back")
+  var monitor = restored(first_with_checksum)
 
   // It still has its low sample, and no window to wait for.
   var declining = copy monitor
@@ -136,7 +140,7 @@ const half_learned = "534b46327d00000000000000861d05431e7e43ba75819c17f7e2cdcccc
   + "0000001440e2000000000000f03fe20000000000000040e20000000000002440e200000000000024402c5c1dea"
 
 test "a save from before reports has its baseline as the first, and a run from the restore" {
-  var monitor = Monitor.restore(from_hex(cleaned_to_34)) else panic("it doesn't read back")
+  var monitor = restored(cleaned_to_34)
   expect monitor.original_flow() == 34.0 and reports(monitor).is_empty()
   _ = monitor.observe(running(34.0))
   clean_to(edit monitor, [17.0, 17.0])
@@ -149,7 +153,7 @@ test "a save from before reports has its baseline as the first, and a run from t
 }
 
 test "if such a save has no baseline, the next that's completed is the first" {
-  var monitor = Monitor.restore(from_hex(half_learned)) else panic("it doesn't read back")
+  var monitor = restored(half_learned)
   expect monitor.original_flow() is none
   expect monitor.observe(running(36.0)) == :learning(36.0) and monitor.original_flow() == 35.0
   expect reports(monitor).is_empty()
@@ -164,7 +168,7 @@ const first_with_reports = "534b4632df000000000000008800001d05431e7e43ba75819c22
   + "d2780610"
 
 test "the first saves that had reports are still restored" {
-  monitor = Monitor.restore(from_hex(first_with_reports)) else panic("it doesn't read back")
+  monitor = restored(first_with_reports)
   todays = Monitor.restore(save_with_a_report()) else panic("it doesn't read back")
   flows = [30.0, 20.0, 20.0]
   expect at_request(monitor, flows) == at_request(todays, flows)
@@ -186,12 +190,109 @@ const quiet = "534b4632c1000000000000008800001d05431e7e43ba75819c22c417f702e2cdc
   + "000000002440a84cd3d9"
 
 test "a save from before adjustments has the rest of its window to wait for" {
-  var monitor = Monitor.restore(from_hex(in_window)) else panic("it doesn't read back")
+  var monitor = restored(in_window)
   for _ in 0..45 { expect monitor.observe(running(30.0)) == :low(30.0) }
   expect monitor.observe(running(30.0)) == :cleaning_request(30.0)
 }
 
 test "a save from before adjustments keeps its low run" {
-  var monitor = Monitor.restore(from_hex(quiet)) else panic("it doesn't read back")
+  var monitor = restored(quiet)
   expect monitor.observe(running(35.0)) == :cleaning_request(35.0)
+}
+
+// The release before reports wrote this, after learning 40.
+const learned_40 = "534b46327d00000000000000861d05431e7e43ba75819c17f7e2cdccccccccccec3f00848f2bf0"
+  + "3590381488000200183083f63b8ab7d1c802e20000000000004440028498480f752d8525a6e20000000000001440e2"
+  + "000000000000f03fe20000000000000040e20000000000002440e20000000000002440e81218f6"
+
+test "a save from before reports can be given its two fractions" {
+  var monitor = restored(learned_40)
+  expect monitor.alarm_settings()
+    == AlarmSettings { ..wearing_alarms, recovery_fraction: 0.0, replacement_fraction: 0.0 }
+
+  monitor.adjust(wearing_alarms)
+  clean_to(edit monitor, [30.0, 30.0])
+  expect reports(monitor).map(report => report.is_poor) == [true, true]
+  expect monitor.is_replacement_advised()
+}
+
+test "a save from before the checksum can be adjusted" {
+  var monitor = restored(older)
+  monitor.adjust(AlarmSettings { ..wearing_alarms, hysteresis_samples: 2 })
+  expect outcomes(edit monitor, [28.0; 3]) == "LL!"
+}
+
+// The release before adjustments wrote these three. This one had learned 40, and been cleaned to 30
+// twice.
+const worn = "534b4632fe000000000000008800001d05431e7e43ba75819c22c417f702e2cdccccccccccec3f00848f"
+  + "2bf03590381488000200183083f63b8ab7d1c802e20000000000003e40028498480f752d8525a6e200000000000014"
+  + "40e2000000000000f03fe20000000000000040e20000000000002440875922da2307645e672593099ccbb1e2000000"
+  + "0000004440e20000000000003e4000e2666666666666ee3fe29a9999999999e93f006885cd01da230764766bba7501"
+  + "e200000000000044400002e20000000000003e4085cd01da230764766bba7501e200000000000044400001e2000000"
+  + "0000003e40e0e0e0e0e0e0e2000000000000244003e3dc3a"
+
+// This one had raised a request, and then seen 60 flows of 40.
+const past_window = "534b4632c1000000000000008800001d05431e7e43ba75819c22c417f702e2cdccccccccccec3f"
+  + "01848f2bf03590381488000200183083f63b8ab7d1c802e20000000000004440028498480f752d8525a6e200000000"
+  + "00001440e2000000000000f03fe20000000000000040e20000000000002440875922da2307645e672593099ccbb1e2"
+  + "0000000000004440e20000000000004440183ee2666666666666ee3fe29a9999999999e93f0068e0e0e0e0e0e0e0e0"
+  + "e200000000000024405733c91a"
+
+// This one had seen 100 flows of 40, raised a request, seen 48 more and been cleaned.
+const just_cleaned = "534b4632c1000000000000008800001d05431e7e43ba75819c22c417f702e2cdccccccccccec"
+  + "3f00848f2bf03590381488000200183083f63b8ab7d1c802e20000000000000000008498480f752d8525a6e2000000"
+  + "0000001440e2000000000000f03fe20000000000000040e20000000000002440875922da2307645e672593099ccbb1"
+  + "e20000000000004440e200000000000044401894e2666666666666ee3fe29a9999999999e93f0068e0e0e0e0e0e0e0"
+  + "e0e20000000000002440b1d87171"
+
+test "a save from before adjustments has its reports, and advice that can be withdrawn" {
+  var monitor = restored(worn)
+  expect reports(monitor) == reports(after_baselines([40.0, 30.0, 30.0]))
+  expect monitor.alarm_settings() == wearing_alarms and monitor.is_replacement_advised()
+  monitor.adjust(AlarmSettings { ..wearing_alarms, replacement_fraction: 0.7 })
+  expect not monitor.is_replacement_advised()
+}
+
+// Returns how many low samples come before the next request, once the window is 100.
+fn wait_for_request(take monitor: Monitor) -> Int? {
+  monitor.adjust(AlarmSettings { ..wearing_alarms, sustained_samples: 1, hysteresis_samples: 100 })
+  outcomes(edit monitor, [20.0; 101]).find('!')
+}
+
+test "a longer window is measured from the latest request that such a save could have had" {
+  expect wait_for_request(restored(in_window)) == 100 - 3
+  expect wait_for_request(restored(past_window)) == 100 - 48
+  expect wait_for_request(restored(worn)) == 100 - 48
+  expect wait_for_request(restored(quiet)) == 0
+
+  // Its request came after most of the run that it holds.
+  var monitor = restored(just_cleaned)
+  learn(edit monitor, 40.0)
+  expect wait_for_request(monitor) == 100 - 48 - 2
+}
+
+test "such a save's low run outlasts any adjustment but a lower trip fraction" {
+  (trip_fraction, expected) = each((0.95, "!"), (0.9, "!"), (0.85, "L"))
+  var monitor = restored(quiet)
+  monitor.adjust(AlarmSettings { ..wearing_alarms, trip_fraction, hysteresis_samples: 2 })
+  expect outcomes(edit monitor, [30.0]) == expected
+}
+
+// This is what adjusted_monitor saved in the first release that had adjustments.
+const first_with_adjustments = "534b4632ea000000000000008800001d05431e7e43ba75819c22c417f703e29a99"
+  + "99999999e93f01858f2bf330f035a857148803e200000000000036400201181883f63b8ab7d1c802e2000000000000"
+  + "3e40028498480f752d8525a6e20000000000001440e2000000000000f03fe20000000000000040e200000000000024"
+  + "40875922da2307645e672593099ccbb1e20000000000004440e2000000000000444003e2666666666666ee3fe29a99"
+  + "99999999e93f016885cd01da230764766bba7501e200000000000044400001e20000000000003e40e0e0e0e0e0e0e0"
+  + "e20000000000002440aa4e04d9"
+
+fn adjusted_monitor() -> Monitor {
+  var monitor = after_baselines([40.0, 30.0])
+  expect outcomes(edit monitor, [20.0, 22.0, 21.0]) == "L!L"
+  monitor.adjust(AlarmSettings { ..wearing_alarms, trip_fraction: 0.8, hysteresis_samples: 24 })
+  monitor
+}
+
+test "the first saves that had adjustments are still restored" {
+  expect restored(first_with_adjustments).save() == adjusted_monitor().save()
 }

@@ -2,14 +2,16 @@
 // sample. It's written from SPEC.md and NOTES.md, and calls none of the package's code.
 
 import random
-import skidflow { Monitor, Outcome, Report, Sample, Settings }
+import skidflow { AlarmSettings, Monitor, Outcome, Report, Sample, Settings }
 import ../fixtures { at_reference, usual }
 import ./steps { reports }
 
-data Flow { measured: F64, normalized: F64 }
+// An accepted sample's flow, and the settings that were in use for it.
+data Flow { measured: F64, normalized: F64, settings: Settings }
 
-// A complete baseline, and how many samples were compared with it.
-data Spell { baseline: F64, compared: Int }
+// A complete baseline, the fraction in use as it was completed, and how many samples were compared
+// with it.
+data Spell { baseline: F64, recovery_fraction: F64, compared: Int }
 
 type Model {
   settings: Settings,
@@ -30,14 +32,14 @@ fn factor_to_25(celsius: F64) -> F64 {
 }
 
 // Returns the baseline and the flows that came after it.
-fn Model.baseline_and_rest(self) -> (F64, List<F64>)? {
+fn Model.baseline_and_rest(self) -> (F64, List<Flow>)? {
   for end in 0..=@flows_since_cleaning.size {
     flowing = @flows_since_cleaning[..end].filter(
       flow => flow.normalized > 0.0 and flow.measured >= @settings.least_baseline_flow
     )
     if flowing.size == @settings.baseline_samples {
       mean = flowing.sum(flow => flow.normalized) / F64(flowing.size)
-      return (mean, @flows_since_cleaning[end..].map(flow => flow.normalized))
+      return (mean, copy @flows_since_cleaning[end..])
     }
   }
 
@@ -56,7 +58,12 @@ fn Model.observe(edit self, sample: Sample) -> Outcome {
   flow =
     flow_at_25 / factor_to_25(@settings.reference_celsius) * @settings.reference_pressure / pressure
 
-  @flows_since_cleaning.push(Flow { measured: sample.permeate_flow, normalized: flow })
+  @flows_since_cleaning.push(Flow {
+    measured: sample.permeate_flow,
+    normalized: flow,
+    settings: @settings,
+  })
+
   outcome = @judge(flow)
   @requests.push(outcome is :cleaning_request(_))
   outcome
@@ -68,9 +75,16 @@ fn Model.judge(self, flow: F64) -> Outcome {
   limit = baseline * @settings.trip_fraction
   if flow >= limit { return :normal(flow) }
 
-  lows = rest.last_items(@settings.sustained_samples).count(earlier => earlier < limit)
+  // Each sample ends the run before it, unless that's all low by its own fraction.
+  var run = List<F64>()
+  for later in rest {
+    its_limit = baseline * later.settings.trip_fraction
+    if run.any(earlier => earlier >= its_limit) { run.clear() }
+    if later.normalized < its_limit { run.push(later.normalized) } else { run.clear() }
+  }
+
   is_in_window = @requests.last_items(@settings.hysteresis_samples).has(true)
-  if lows == @settings.sustained_samples and not is_in_window {
+  if run.size >= @settings.sustained_samples and not is_in_window {
     :cleaning_request(flow)
   } else {
     :low(flow)
@@ -80,7 +94,9 @@ fn Model.judge(self, flow: F64) -> Outcome {
 fn Model.spells(self) -> List<Spell> {
   var spells = copy @ended_spells
   if @baseline_and_rest() is some((baseline, rest)) {
-    spells.push(Spell { baseline, compared: rest.size })
+    last_learned = @flows_since_cleaning[@flows_since_cleaning.size - rest.size - 1]
+    recovery_fraction = last_learned.settings.recovery_fraction
+    spells.push(Spell { baseline, recovery_fraction, compared: rest.size })
   }
 
   spells
@@ -89,6 +105,14 @@ fn Model.spells(self) -> List<Spell> {
 fn Model.clean(edit self) {
   @ended_spells = @spells()
   @flows_since_cleaning.clear()
+}
+
+fn Model.adjust(edit self, chosen: AlarmSettings) {
+  @settings.trip_fraction = chosen.trip_fraction
+  @settings.sustained_samples = chosen.sustained_samples
+  @settings.hysteresis_samples = chosen.hysteresis_samples
+  @settings.recovery_fraction = chosen.recovery_fraction
+  @settings.replacement_fraction = chosen.replacement_fraction
 }
 
 fn Model.original(self) -> F64? { @entered_original else @spells().first()?.baseline }
@@ -100,7 +124,7 @@ fn Model.reports(self) -> List<Report> {
   var made = List<Report>(), mark_from = 0
   for number in 1..spells.size {
     (baseline, mark) = (spells[number].baseline, spells[mark_from].baseline)
-    is_poor = baseline < @settings.recovery_fraction * mark
+    is_poor = baseline < spells[number].recovery_fraction * mark
     run = spells[number - 1].compared
     made.push(Report { number, baseline, share: baseline / original, mark, is_poor, run })
     poor_against_mark = made[mark_from..].count(report => report.is_poor)
@@ -151,6 +175,17 @@ fn random_sample(edit rng: random.Rng) -> Sample {
   }
 }
 
+// Each value has an even chance of staying as it is.
+fn random_adjustment(edit rng: random.Rng, in_use: AlarmSettings) -> AlarmSettings {
+  var chosen = in_use
+  if rng.below(2) == 0 { chosen.trip_fraction = 0.5 + rng.float() / 2.0 }
+  if rng.below(2) == 0 { chosen.sustained_samples = 1 + rng.below(4) }
+  if rng.below(2) == 0 { chosen.hysteresis_samples = rng.below(12) }
+  if rng.below(2) == 0 { chosen.recovery_fraction = rng.float() }
+  if rng.below(2) == 0 { chosen.replacement_fraction = rng.float() }
+  chosen
+}
+
 test "the monitor agrees with a plain version over a long history" (seed: u32) {
   var rng = random.new(seed)
   settings = Settings {
@@ -169,6 +204,7 @@ test "the monitor agrees with a plain version over a long history" (seed: u32) {
 
   // Frequent cleanings make more reports than are kept, and cut baselines short.
   cleaning_odds = each(30, 8)
+  is_adjusted = each(false, true)
 
   var monitor = Monitor.new(settings), model = Model { settings }
   for _ in 0..300 {
@@ -183,9 +219,15 @@ test "the monitor agrees with a plain version over a long history" (seed: u32) {
       model.entered_original = original
     }
 
+    if is_adjusted and rng.below(3) == 0 {
+      chosen = random_adjustment(edit rng, monitor.alarm_settings())
+      monitor.adjust(chosen)
+      model.adjust(chosen)
+    }
+
     if rng.below(200) == 0 {
       monitor.acknowledge_replacement()
-      model = Model { settings, requests: model.requests }
+      model = Model { settings: model.settings, requests: model.requests }
     } else if rng.below(cleaning_odds) == 0 {
       monitor.acknowledge_cleaning()
       model.clean()

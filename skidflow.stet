@@ -165,6 +165,7 @@ pub fn Monitor.new(chosen: Settings) -> Monitor fails BadSetting {
   claim if succeeds {
     result.baseline.learned == 0
       and result.trip.low_run == 0
+      and result.trip.highest_low == 0.0
       and result.trip.since_request == Int.max_value()
       and not result.needs_cleaning
       and result.original_flow() is none
@@ -287,6 +288,14 @@ pub fn Monitor.adjust(edit self, chosen: AlarmSettings) fails BadSetting {
 
   claim if succeeds { identical(@alarm_settings(), chosen) }
   claim if fails or identical(chosen, (old self).alarm_settings()) { identical(self, old self) }
+
+  // Nothing that's been learned or reported changes, and no request is raised or cleared.
+  claim identical(@baseline, old @baseline) and @needs_cleaning == old @needs_cleaning
+  claim identical(@original_flow(), (old self).original_flow())
+  claim identical(@wear.mark, old @wear.mark)
+  claim every age: Int {
+    identical(@recent_report(age), (old self).recent_report(age))
+  }
 
   chosen.check()
   @trip_fraction = chosen.trip_fraction

@@ -68,7 +68,9 @@ This prints `clean the membranes: flow is down to 34`. For a simulated skid over
 | `monitor.enter_original_flow(flow)` | Replaces the original flow, or fails with `BadOriginal` unless it's finite and above zero. |
 | `monitor.recent_report(age)` | Returns one of the latest `reports_kept` (8) reports, or none. The newest has age 0. wear.stet describes each field of a `Report`. |
 | `monitor.is_replacement_advised()` | Is true while the latest two reports' baselines are both below the replacement fraction of the original. |
-| `monitor.screened_interval()`, `add(reading)`, `finish()` | Averages the readings that this monitor would accept, field by field. `finish` returns their `sample`, which is none if none was kept, and how many were `left_out`. Make a new one for a monitor with other settings. |
+| `monitor.alarm_settings()` | Returns the five settings that can be adjusted, as they're now in use. |
+| `monitor.adjust(alarm_settings)` | Takes all five, or fails with the `BadSetting` and takes none. |
+| `monitor.screened_interval()`, `add(reading)`, `finish()` | Averages the readings that this monitor would accept, field by field. `finish` returns their `sample`, which is none if none was kept, and how many were `left_out`. Make a new one for a monitor with other settings. An adjustment doesn't need one. |
 | `Interval.new()`, `add(reading)`, `finish()` | Averages whatever it's given, so a stop or a faulty reading can spoil its `Sample`. |
 | `monitor.save()`, `Monitor.restore(saved)` | Saves a monitor with a checksum, and restores it. Do this across a restart, or a new monitor will take fouled membranes for clean ones. Saving uses the heap. |
 
@@ -129,6 +131,63 @@ A report's mark is the flow that the cleaning should have won back, which is the
 
 **Used membranes pass for new until an original is entered,** if you start a new monitor on them or restore an earlier release's save. Enter it normalized to the monitor's reference pressure and temperature, in the samples' unit of flow. For new membranes, enter it after acknowledging the replacement, which forgets any that's held.
 
+## Adjusting a running monitor
+The trip fraction, the sustained count, the hysteresis window, the recovery fraction and the replacement fraction can be adjusted at any time. The other settings need a new monitor. **Save after an adjustment,** or a restart will undo it.
+
+```stet
+import plant/skidflow { AlarmSettings, Monitor, Sample, Settings }
+
+fn main() {
+  var monitor = Monitor.new(Settings {
+    reference_pressure: 10.0,
+    least_driving_pressure: 5.0,
+    baseline_samples: 1,
+    least_baseline_flow: 10.0,
+    trip_fraction: 0.9,
+    sustained_samples: 2,
+    hysteresis_samples: 48,
+  })
+
+  reading = Sample {
+    feed_pressure: 12.0,
+    concentrate_pressure: 10.0,
+    permeate_pressure: 1.0,
+    permeate_flow: 40.0,
+    celsius: 25.0,
+  }
+
+  _ = monitor.observe(reading)
+  var saved = monitor.save()  // This stands in for storage that survives a restart.
+
+  for trip_fraction in [85.0, 0.85] {  // An operator gives a percentage, and then corrects it.
+    monitor.adjust(AlarmSettings { ..monitor.alarm_settings(), trip_fraction }) catch refused {
+      Console.print("{refused}")
+      continue
+    }
+
+    saved = monitor.save()
+  }
+
+  if monitor.observe(Sample { ..reading, permeate_flow: 35.0 }) is :normal(flow) {
+    Console.print("a flow of {flow} is now normal")
+  }
+}
+```
+
+This prints:
+
+```text
+trip_fraction has to be above 0 and at most 1
+a flow of 35 is now normal
+```
+
+The baseline, the original, the mark and the reports are kept, and so is a request that stands. Giving the values already in use changes nothing, so a panel may send them before every sample. New values apply from the next sample:
+- **The window** is measured from the last request, so a shorter one may be over already, and a longer one may hold requests back again.
+- **The sustained count** is compared with the whole run of low samples so far.
+- **The trip fraction** leaves that run going, unless one of its flows is no longer low. Then the run starts again.
+- **The recovery fraction** judges each baseline that's completed from then on. Earlier verdicts stand.
+- **The replacement fraction** changes the advice at once, without waiting for a sample.
+
 ## Choosing the two fractions
 Each is 0 unless it's set. You still get reports then, but no cleaning is poor and replacement is never advised.
 - **`recovery_fraction`** says how much of its mark a cleaning has to win back. Set it above the trip fraction, or a cleaning that did nothing can pass. Keep it below 1 by more than baselines scatter, plus what a good cleaning usually leaves behind. With a trip fraction of 0.9, 0.95 is a fair start.
@@ -146,11 +205,13 @@ Each is 0 unless it's set, which lets a stop, a start or a shut valve fool the m
 **A valve that's shut under driving pressure for part of an interval still lowers its mean,** since low flow alone never leaves a reading out. That can spoil a baseline or count as low, so don't add readings while you know that the valve is shut. The same goes for a faulty sensor whose readings look possible.
 
 ## Saving
-Save after each acknowledgement or entry of an original, and after each sample before you act on its outcome. An earlier save has forgotten what came after it, and so could repeat a request within the window. If `restore` returns none, tell an operator, since a new monitor is only right for clean membranes.
+Save after each acknowledgement, adjustment or entry of an original, and after each sample before you act on its outcome. An earlier save has forgotten what came after it, and so could repeat a request within the window. If `restore` returns none, tell an operator, since a new monitor is only right for clean membranes.
 
 `save` and `restore` take the place of `bytes.encode` and `bytes.try_decode`, which no longer take a `Monitor`. A controller with a saved record of its own keeps a save's bytes in it.
 
-`restore` reads what every earlier release saved, with both fractions at 0 and no reports. That save's baseline, or else the next that's completed, counts as the first, and its run is counted from the restore. So its used membranes pass for new until an original is entered. A save from before the checksum has both leasts at 0 too. To set the fractions or the leasts, start a new monitor at the next cleaning, and enter the original in it. An earlier release can't read a new save.
+`restore` reads what every earlier release saved, and any of those can be adjusted. A save from before reports has both fractions at 0 until they're adjusted, and no reports. That save's baseline, or else the next that's completed, counts as the first, and its run is counted from the restore. So its used membranes pass for new until an original is entered. A save from before the checksum has both leasts at 0 too. To set the leasts, start a new monitor at the next cleaning, and enter the original in it. An earlier release can't read a new save.
+
+A save from before adjustments doesn't hold its low flows, or when its last request was once the window has run out. The monitor assumes whatever can't raise a request too soon. So lowering its trip fraction starts that low run again, and lengthening its window can put off one request, by no more than the samples that were added.
 
 ## Normalizing
 Use one unit for all pressures, and any unit for flow. The temperature table runs from 0.0 to 45.0 °C, and follows the usual curve for polyamide membranes, which NOTES.md gives. **Check it against your membrane's data sheet.**
@@ -160,26 +221,28 @@ Use one unit for all pressures, and any unit for flow. The temperature table run
                                 × reference_pressure / net driving pressure
 
 ## What's proved
-These hold for any settings, for a new monitor or a restored one, and over any history of samples, cleanings, replacements, entered originals and restarts. A replacement counts as a cleaning in the rules on requests and baselines. Once there's a baseline, a sample is low if its normalized flow is below the fraction of it, or is zero or less. Until then no sample is low, so a skid that passes less than the least flow for a baseline, or no water, after a cleaning raises no request.
-- At least `hysteresis_samples` accepted samples lie between two requests, even with a replacement between them.
-- A request is raised exactly when the last `sustained_samples` accepted samples since a cleaning were all low, and there was no request in the last window. So a decline that lasts for that count and a window always leaves `needs_cleaning` set. That includes a skid that has enough driving pressure and passes a trickle or nothing, whatever the least flow for a baseline is.
+These hold for any settings, for a new monitor or a restored one, and over any history of samples, cleanings, replacements, entered originals, adjustments and restarts. A replacement counts as a cleaning in the rules on requests and baselines. An alarm setting means the one in use at the time. Once there's a baseline, a sample is low if its normalized flow is below the fraction of it, or is zero or less. Until then no sample is low, so a skid that passes less than the least flow for a baseline, or no water, after a cleaning raises no request.
+- At least `hysteresis_samples` accepted samples lie between two requests, even with a replacement or an adjustment between them. That's the window in use at the second.
+- A request is raised exactly when the last `sustained_samples` accepted samples since a cleaning were all low, and there was no request in the last window. The exception is a run with a flow that a later trip fraction allows, which starts again at the first sample under that fraction. So the samples behind a request are all low by the fraction in use when it's raised.
+- A decline that lasts for the sustained count and a window, while those and the trip fraction stay the same, always leaves `needs_cleaning` set. That includes a skid that has enough driving pressure and passes a trickle or nothing, whatever the least flow for a baseline is. However often they're adjusted, flows that are all low by every trip fraction used set it within twice the greatest count plus the greatest window.
+- An adjustment is refused exactly when one of its values would be for a new monitor. Then it changes nothing, and nor does one that gives the values in use. Otherwise all five are taken, and they stay until the next that's taken. No adjustment changes the baseline, even one that's partly learned, the original, the mark, a report or `needs_cleaning`.
 - `needs_cleaning` is true from a request until the next acknowledgement, and at no other time.
 - A sample is rejected if its net driving pressure is zero or less or is below the least, or its temperature is outside the table, and a rejected sample changes nothing. Any other is accepted, unless its net driving pressure is too small to tell from rounding (a millionth or less of one of its pressures or the reference pressure, or under 10⁻¹²), or its flow or any pressure, including those in the settings, is beyond ±10¹².
 - Pressures that cancel on the gauges, such as 0.4, 0.2 and 0.3, are rejected however they round. That's for pressures up to 10⁷ that are within 10⁻⁸ of what the gauges show, and a reference pressure of at least 0.1.
 - The flow in an outcome is finite, and is the formula above, worked out in F64s for that sample. It equals the raw flow at the reference conditions, and less raw flow at the same conditions never makes it greater. The outcome is `:learning` while there's no baseline, and after that `:normal` exactly when the sample isn't low.
 - There's a baseline as soon as `baseline_samples` accepted samples have had a normalized flow above zero and a measured flow of at least `least_baseline_flow`. It's finite, above zero, and between the least and the greatest of their normalized flows. No sample changes it after that, and an acknowledgement discards it.
 - Once there's an original, only entering another or a replacement changes it. Until then, it becomes the first baseline that's completed. An entry is refused exactly when it isn't finite and above zero, and then changes nothing.
-- Each complete baseline but the first since a replacement makes exactly one report, with the next number and the mark and run described above. It's poor exactly when its baseline is below the recovery fraction of its mark, and so never if it won back the whole mark. Numbers and runs stop at 2⁶³ − 1.
+- Each complete baseline but the first since a replacement makes exactly one report, with the next number and the mark and run described above. It's poor exactly when its baseline is below the recovery fraction of its mark as it's completed, and so never if it won back the whole mark. Numbers and runs stop at 2⁶³ − 1.
 - A report stays as it was made until it's the ninth newest or there's a replacement, but for its share, which is always its baseline over the original now held.
 - Replacement is advised exactly when the last two reports since a replacement are both below the replacement fraction of the original now held. So it's never advised if the last cleaning won back the whole original.
 - The lookup's index is within the table, and the factor is that of the nearest tenth of a degree. Within 10⁻⁷ °C of halfway, the proof allows either neighbor. Warmer rows have smaller factors.
 - A save always comes back exactly as it was. It never comes back with one byte changed, cut short or with bytes added at its end, even as an earlier release's save.
 - An `Interval`'s mean is the sum of its readings over their count, field by field. The count stops at 2⁶³ − 1.
 - A screened interval leaves out and counts exactly the readings that its monitor rejects, and they have no effect on its sample. That's an `Interval`'s mean of the rest, except that it has the last one's pressures if the mean's driving pressure is below the least. So it never has too little.
-- No call of a `Monitor` or of either kind of interval panics. `observe`, `add` and `finish` always end, and they never allocate or free. Nor does an acknowledgement, entering an original, or reading the original, a report or the advice.
+- No call of a `Monitor` or of either kind of interval panics. `observe`, `add` and `finish` always end, and they never allocate or free. Nor does an acknowledgement, entering an original, an adjustment, or reading the original, a report, the advice or the alarm settings.
 
 ## Where the proofs stop
-- A restart in a history restores the very latest state. For a monitor that's restored from other bytes, the rules run from what those bytes say about its settings, baseline, low run, window, original, mark, run and reports.
+- A restart in a history restores the very latest state. For a monitor that's restored from other bytes, the rules run from what those bytes say about its settings, baseline, low run and its highest flow, last request, original, mark, run and reports.
 - The no-heap claims are checked for a native build of this package, and of the program in test/importer.sh. To check your own build, put `claim never allocates` and `claim never frees` on your function that calls it. They aren't checked for JavaScript.
 
 ## What's checked at run time
@@ -192,4 +255,4 @@ Restoring tests a save's size and CRC-32, which catch nearly all wider damage to
 - That a temperature halfway between two tenths rounds up.
 - Which reason is given for a rejected sample or a refused setting.
 - That a save is refused if it's lost its start, or has a byte added before its end.
-- That a monitor saved by an earlier release is still restored, with the settings that it lacks at 0, no reports, and its baseline as the first.
+- That a monitor saved by an earlier release is still restored, and what's assumed for whatever it lacks, as described under Saving.

@@ -28,6 +28,10 @@ block stet 2 > src/main.stet
 stet build src/main.stet --dev -o example
 test "$(./example)" = "$(block text 1)"
 
+block stet 3 > src/main.stet
+stet build src/main.stet --dev -o example
+test "$(./example)" = "$(block text 2)"
+
 # A controller can't write a save that has no checksum.
 cat > src/main.stet <<'END'
 import bytes
@@ -40,7 +44,7 @@ if stet check > refused.txt 2>&1; then exit 1; fi
 grep -q 'private to its module' refused.txt
 
 cat > src/main.stet <<'END'
-import plant/skidflow { Interval, Monitor, Sample, ScreenedInterval, Settings }
+import plant/skidflow { AlarmSettings, Interval, Monitor, Sample, ScreenedInterval, Settings }
 
 fn handle(
   edit monitor: Monitor,
@@ -70,6 +74,14 @@ fn is_worn(edit monitor: Monitor, original: F64, is_replaced: Bool) -> Bool {
   monitor.is_replacement_advised() or (monitor.recent_report(0)?.is_poor else false)
 }
 
+fn tune(edit monitor: Monitor, trip_fraction: F64) {
+  claim never allocates
+  claim never frees
+  claim never panics
+
+  monitor.adjust(AlarmSettings { ..monitor.alarm_settings(), trip_fraction }) catch _ {}
+}
+
 fn main() {
   var interval = Interval.new()
   var monitor = Monitor.new(Settings {
@@ -90,6 +102,7 @@ fn main() {
       celsius: 25.0,
     }
 
+    tune(edit monitor, reading.permeate_flow)
     handle(edit monitor, edit interval, edit screened, reading, arg.size == 0)
     Console.print("{is_worn(edit monitor, reading.permeate_flow, arg.size == 1)}")
   }

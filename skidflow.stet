@@ -232,18 +232,19 @@ pub fn Monitor.observe(edit self, reading: Sample) -> Outcome {
 
   @wear.count_sample()
 
-  // The trip fraction may have been lowered since the last sample. Flows that it now allows mustn't
-  // help to raise a request.
   limit = @trip_fraction * clean_flow
-  if not is_below(@trip.highest_low, limit) { @trip.forget_low_run() }
-
-  is_low = is_below(flow, limit)
-  if @trip.count(if is_low { flow } else { none }) {
-    @needs_cleaning = true
-    return :cleaning_request(flow)
+  if not is_below(flow, limit) {
+    _ = @trip.count(none)
+    return :normal(flow)
   }
 
-  if is_low { :low(flow) } else { :normal(flow) }
+  // The trip fraction may have been lowered since the last sample. Flows that it now allows mustn't
+  // help to raise a request.
+  if not is_below(@trip.highest_low, limit) { @trip.forget_low_run() }
+
+  if not @trip.count(flow) { return :low(flow) }
+  @needs_cleaning = true
+  :cleaning_request(flow)
 }
 
 // A tiny fraction of a tiny baseline rounds to zero, and no flow at all still has to be low.

@@ -50,7 +50,7 @@ pub fn Trip.count(edit self, low_flow: F64?) -> Bool {
 
   if low_flow is some(flow) {
     @low_run = one_more(@low_run)
-    if flow > @highest_low { @highest_low = flow }
+    @highest_low = if flow > @highest_low { flow } else { @highest_low }
   } else {
     @forget_low_run()
   }

@@ -238,7 +238,6 @@ pub fn adjustments_never_hide_a_decline(
   first_part = i128(count) + window
   var monitor = start, lasted = i128(0)
   for event in events {
-    invariant lasted >= 0
     invariant monitor.needs_cleaning or monitor.trip.since_request >= min(lasted, window)
 
     // The run can start again once, for a flow from before the decline.

@@ -211,7 +211,7 @@ Save after each acknowledgement, adjustment or entry of an original, and after e
 
 `restore` reads what every earlier release saved, and any of those can be adjusted. A save from before reports has both fractions at 0 until they're adjusted, and no reports. That save's baseline, or else the next that's completed, counts as the first, and its run is counted from the restore. So its used membranes pass for new until an original is entered. A save from before the checksum has both leasts at 0 too. To set the leasts, start a new monitor at the next cleaning, and enter the original in it. An earlier release can't read a new save.
 
-A save from before adjustments doesn't hold its low flows, or when its last request was once the window has run out. The monitor assumes whatever can't raise a request too soon. So lowering its trip fraction starts that low run again, and lengthening its window can put off one request, by no more than the samples that were added.
+A save from before adjustments doesn't hold its low flows, or when its last request was once the window has run out. The monitor assumes whatever can't raise a request too soon. So lowering its trip fraction starts its low run again, and lengthening its window can put off one request, by no more than the samples that were added. It also holds that run only up to the sustained count, so a higher count carries on from there.
 
 ## Normalizing
 Use one unit for all pressures, and any unit for flow. The temperature table runs from 0.0 to 45.0 °C, and follows the usual curve for polyamide membranes, which NOTES.md gives. **Check it against your membrane's data sheet.**
@@ -221,28 +221,52 @@ Use one unit for all pressures, and any unit for flow. The temperature table run
                                 × reference_pressure / net driving pressure
 
 ## What's proved
-These hold for any settings, for a new monitor or a restored one, and over any history of samples, cleanings, replacements, entered originals, adjustments and restarts. A replacement counts as a cleaning in the rules on requests and baselines. An alarm setting means the one in use at the time. Once there's a baseline, a sample is low if its normalized flow is below the fraction of it, or is zero or less. Until then no sample is low, so a skid that passes less than the least flow for a baseline, or no water, after a cleaning raises no request.
-- At least `hysteresis_samples` accepted samples lie between two requests, even with a replacement or an adjustment between them. That's the window in use at the second.
-- A request is raised exactly when the last `sustained_samples` accepted samples since a cleaning were all low, and there was no request in the last window. The exception is a run with a flow that a later trip fraction allows, which starts again at the first sample under that fraction. So the samples behind a request are all low by the fraction in use when it's raised.
-- A decline that lasts for the sustained count and a window, while those and the trip fraction stay the same, always leaves `needs_cleaning` set. That includes a skid that has enough driving pressure and passes a trickle or nothing, whatever the least flow for a baseline is. However often they're adjusted, flows that are all low by every trip fraction used set it within twice the greatest count plus the greatest window.
-- An adjustment is refused exactly when one of its values would be for a new monitor. Then it changes nothing, and nor does one that gives the values in use. Otherwise all five are taken, and they stay until the next that's taken. No adjustment changes the baseline, even one that's partly learned, the original, the mark, a report or `needs_cleaning`.
+These hold for any settings, and over any history of samples, cleanings, replacements, entered originals, adjustments and restarts from the latest save. A setting means its value at the time.
+
+**Requests.** Only accepted samples count here, and a replacement counts as a cleaning. A sample is low if its normalized flow is below the trip fraction of the baseline, or is zero or less.
+- At least `hysteresis_samples` samples lie between two requests, whatever happens between them. If the window is adjusted, it's the one in use at the second request.
+- A request is raised exactly when the last `sustained_samples` samples since a cleaning were all low, and there was no request in the last window. There's one exception: if the trip fraction is lowered so that a flow in the run is no longer low, the next sample starts the run again.
+- The samples behind a request are all low by the trip fraction in use when it's raised.
+- A decline that lasts for the sustained count plus a window always leaves `needs_cleaning` set, even if the skid passes a trickle or nothing. That's if the count, the window and the trip fraction stay the same.
+- Adjustments can't hide a decline. If its flows are all low by every trip fraction that's used, `needs_cleaning` is set within twice the greatest count plus the greatest window.
 - `needs_cleaning` is true from a request until the next acknowledgement, and at no other time.
-- A sample is rejected if its net driving pressure is zero or less or is below the least, or its temperature is outside the table, and a rejected sample changes nothing. Any other is accepted, unless its net driving pressure is too small to tell from rounding (a millionth or less of one of its pressures or the reference pressure, or under 10⁻¹²), or its flow or any pressure, including those in the settings, is beyond ±10¹².
+
+**Samples**
+- A sample is rejected if its net driving pressure is zero or less or is below the least, or if its temperature is outside the table. A rejected sample changes nothing.
+- Any other sample is accepted, with two possible exceptions. One is a net driving pressure that's too small to tell from rounding: a millionth or less of one of its pressures or of the reference pressure, or under 10⁻¹². The other is a flow or a pressure beyond ±10¹², in the sample or the settings.
 - Pressures that cancel on the gauges, such as 0.4, 0.2 and 0.3, are rejected however they round. That's for pressures up to 10⁷ that are within 10⁻⁸ of what the gauges show, and a reference pressure of at least 0.1.
-- The flow in an outcome is finite, and is the formula above, worked out in F64s for that sample. It equals the raw flow at the reference conditions, and less raw flow at the same conditions never makes it greater. The outcome is `:learning` while there's no baseline, and after that `:normal` exactly when the sample isn't low.
+- The flow in an outcome is finite, and is the formula above, worked out in F64s. It equals the raw flow at the reference conditions, and less raw flow at the same conditions never makes it greater.
+- An accepted sample is `:learning` while there's no baseline. After that, it's `:normal` exactly when it isn't low.
+- The temperature lookup stays within the table, and gives the factor for the nearest tenth of a degree, or for either neighbor within 10⁻⁷ °C of halfway. Warmer rows have smaller factors.
+
+**Baselines, reports and advice**
 - There's a baseline as soon as `baseline_samples` accepted samples have had a normalized flow above zero and a measured flow of at least `least_baseline_flow`. It's finite, above zero, and between the least and the greatest of their normalized flows. No sample changes it after that, and an acknowledgement discards it.
-- Once there's an original, only entering another or a replacement changes it. Until then, it becomes the first baseline that's completed. An entry is refused exactly when it isn't finite and above zero, and then changes nothing.
-- Each complete baseline but the first since a replacement makes exactly one report, with the next number and the mark and run described above. It's poor exactly when its baseline is below the recovery fraction of its mark as it's completed, and so never if it won back the whole mark. Numbers and runs stop at 2⁶³ − 1.
-- A report stays as it was made until it's the ninth newest or there's a replacement, but for its share, which is always its baseline over the original now held.
+- The original is the first baseline that's completed, unless one has been entered. Only entering another or acknowledging a replacement changes it. An entry is refused exactly when it isn't finite and above zero, and then changes nothing.
+- After the first baseline of a set of membranes, each one that's completed makes exactly one report. It has the next number, and the mark and run that are described above.
+- A cleaning is poor exactly when its baseline is below the recovery fraction of its mark, by the fraction in use as that baseline is completed. So one that wins back the whole mark is never poor.
+- A report is kept until eight newer ones are made or there's a replacement. Only its share can change, which is always its baseline over the original now held.
 - Replacement is advised exactly when the last two reports since a replacement are both below the replacement fraction of the original now held. So it's never advised if the last cleaning won back the whole original.
-- The lookup's index is within the table, and the factor is that of the nearest tenth of a degree. Within 10⁻⁷ °C of halfway, the proof allows either neighbor. Warmer rows have smaller factors.
-- A save always comes back exactly as it was. It never comes back with one byte changed, cut short or with bytes added at its end, even as an earlier release's save.
-- An `Interval`'s mean is the sum of its readings over their count, field by field. The count stops at 2⁶³ − 1.
-- A screened interval leaves out and counts exactly the readings that its monitor rejects, and they have no effect on its sample. That's an `Interval`'s mean of the rest, except that it has the last one's pressures if the mean's driving pressure is below the least. So it never has too little.
-- No call of a `Monitor` or of either kind of interval panics. `observe`, `add` and `finish` always end, and they never allocate or free. Nor does an acknowledgement, entering an original, an adjustment, or reading the original, a report, the advice or the alarm settings.
+
+**Adjustments**
+- An adjustment is refused exactly when a new monitor would refuse one of its values. Otherwise all five are taken, and they stay until they're adjusted again.
+- One that's refused, or that gives the values already in use, changes nothing.
+- No adjustment changes the baseline, even one that's partly learned, the original, the mark, a report or `needs_cleaning`.
+
+**Averages**
+- An `Interval`'s mean is the sum of its readings over their count, field by field.
+- A screened interval leaves out and counts exactly the readings that its monitor would reject. Its sample is the mean of the rest.
+- That sample is never below the least driving pressure. If the mean would be, the sample has the last kept reading's pressures instead.
+
+**Saves, panics and the heap**
+- A save that this release writes is always restored exactly as it was. It's refused if one byte is changed, if it's cut short, or if bytes are added at its end.
+- No call of a `Monitor` or of either kind of interval panics, and `observe`, `add` and `finish` always end.
+- `observe`, `add` and `finish` never allocate or free. Nor does an acknowledgement, entering an original, an adjustment, or reading the original, a report, the advice or the alarm settings.
 
 ## Where the proofs stop
-- A restart in a history restores the very latest state. For a monitor that's restored from other bytes, the rules run from what those bytes say about its settings, baseline, low run and its highest flow, last request, original, mark, run and reports.
+- **A decline is only caught in accepted samples, once there's a baseline.** So there's no request while the water is above 45 °C. Nor is there one if a cleaning leaves the skid with no flow, or with less than `least_baseline_flow`, since it then learns no baseline.
+- **The rules take readings on trust.** Flow and pressure aren't checked against a plausible range, so one wild reading, such as a flow of 65535, is accepted. It can spoil a baseline and the original, and so lead to false requests and false advice.
+- **The rules carry across a restart only from the latest save, written by this release.** With any other save, they hold from the restore on, starting from whatever the monitor then holds. Reading an earlier release's save correctly is only tested.
+- Counts, runs and report numbers stop at 2⁶³ − 1.
 - The no-heap claims are checked for a native build of this package, and of the program in test/importer.sh. To check your own build, put `claim never allocates` and `claim never frees` on your function that calls it. They aren't checked for JavaScript.
 
 ## What's checked at run time
@@ -255,4 +279,4 @@ Restoring tests a save's size and CRC-32, which catch nearly all wider damage to
 - That a temperature halfway between two tenths rounds up.
 - Which reason is given for a rejected sample or a refused setting.
 - That a save is refused if it's lost its start, or has a byte added before its end.
-- That a monitor saved by an earlier release is still restored, and what's assumed for whatever it lacks, as described under Saving.
+- That an earlier release's save is restored with its settings, baseline, low run, window and any reports. The same goes for what's assumed about its original, its low flows and its last request, as described under Saving.

@@ -38,6 +38,9 @@ pub const wearing = Settings {
   replacement_fraction: 0.8,
 }
 
+// The same again, with the greatest readings that its sensors could truly give.
+pub const bounded = Settings { ..wearing, greatest_flow: 100.0, greatest_pressure: 20.0 }
+
 pub const wearing_alarms = AlarmSettings {
   trip_fraction: 0.9,
   sustained_samples: 2,

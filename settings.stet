@@ -14,6 +14,12 @@ pub data Settings {
   // A sample whose net driving pressure is below this is rejected, as a stop or a start.
   least_driving_pressure: F64 = 0.0,
 
+  // A sample is rejected if its measured flow is farther from zero than this. It has to be above 0.
+  greatest_flow: F64 = F64.infinity(),
+
+  // The same, for each of a sample's three pressures.
+  greatest_pressure: F64 = F64.infinity(),
+
   // How many samples are averaged into a baseline. It has to be at least 1.
   baseline_samples: Int,
 

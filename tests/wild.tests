@@ -1,0 +1,51 @@
+// One wild reading mustn't condemn good membranes, or hide fouled ones.
+
+import skidflow { Monitor, Outcome, Sample, Settings }
+import ../fixtures { bounded, gauged, running, wearing }
+import ./steps { learn }
+
+// Gives the monitor a screened interval of 59 usual readings and one other, and returns its outcome
+// and how many were left out.
+fn interval_with(edit monitor: Monitor, usual: Sample, other: Sample) -> (Outcome, Int) {
+  var interval = monitor.screened_interval()
+  for _ in 0..59 { interval.add(usual) }
+  interval.add(other)
+  average = interval.finish()
+  (monitor.observe(average.sample else panic("it kept readings")), average.left_out)
+}
+
+const good = running(40.0)
+const spike = running(65535.0)
+
+test "a wild flow stays out of the baseline and the original" {
+  var monitor = Monitor.new(bounded)
+  expect interval_with(edit monitor, good, spike) == (:learning(40.0), 1)
+  expect interval_with(edit monitor, good, good) == (:learning(40.0), 0)
+  expect monitor.baseline_flow() == 40.0 and monitor.original_flow() == 40.0
+}
+
+test "with neither greatest set, it gets in" {
+  var monitor = Monitor.new(wearing)
+  for other in [spike, good] { expect interval_with(edit monitor, good, other).1 == 0 }
+  expect monitor.baseline_flow() is some(baseline) and baseline.to_fixed(1) == "585.8"
+}
+
+test "wild pressures raise no request" {
+  var monitor = Monitor.new(bounded)
+  learn(edit monitor, 40.0)
+  for _ in 0..2 {
+    expect interval_with(edit monitor, good, gauged(14.0, 12.0, -9999.0, 40.0))
+      == (:normal(40.0), 1)
+  }
+}
+
+test "a wild flow doesn't hide a decline" {
+  var monitor = Monitor.new(Settings { ..bounded, sustained_samples: 12 })
+  learn(edit monitor, 40.0)
+  fouled = running(20.0)
+  for _ in 0..11 {
+    expect interval_with(edit monitor, fouled, fouled) == (:low(20.0), 0)
+  }
+
+  expect interval_with(edit monitor, fouled, spike) == (:cleaning_request(20.0), 1)
+}

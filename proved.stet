@@ -4,7 +4,7 @@
 // that no setting can overflow them and escape a rule.
 
 import ./envelope
-import ./skidflow { AlarmSettings, Interval, Monitor, Outcome, Report, Sample }
+import ./skidflow { AlarmSettings, Interval, Monitor, Outcome, Report, Sample, Settings }
 
 pub type Event =
   | sample(Sample)
@@ -545,6 +545,39 @@ pub fn only_accepted_readings_are_averaged(start: Monitor, events: [Event]) -> P
           }))
       else => identical(average.sample, plain)
     }
+  )
+}
+
+// Whatever came before it, a reading beyond a greatest that was chosen leaves the monitor just as
+// it was, and a screened interval's sample too. So it can't affect a baseline or a request.
+pub fn wild_readings_change_nothing(
+  chosen: Settings,
+  events: [Event],
+  reading: Sample,
+) -> ProofOnly<Bool> {
+  claim succeeds and result
+
+  is_wild = reading.permeate_flow.abs() > chosen.greatest_flow
+    or reading.feed_pressure.abs() > chosen.greatest_pressure
+    or reading.concentrate_pressure.abs() > chosen.greatest_pressure
+    or reading.permeate_pressure.abs() > chosen.greatest_pressure
+  if not is_wild { return proof_only(true) }
+
+  var monitor = Monitor.new(chosen) catch _ { return proof_only(true) }
+  var screened = monitor.screened_interval()
+  for event in events {
+    invariant monitor.normalizer.follows(chosen) and screened.normalizer.follows(chosen)
+
+    _ = apply(edit monitor, event)
+    if event is :sample(earlier) { screened.add(earlier) }
+  }
+
+  var given = copy monitor, added_to = copy screened
+  outcome = given.observe(reading)
+  added_to.add(reading)
+  (with_it, without_it) = (added_to.finish().sample, screened.finish().sample)
+  proof_only(
+    outcome is :rejected(_) and identical(given, monitor) and identical(with_it, without_it)
   )
 }
 

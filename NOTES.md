@@ -1,14 +1,13 @@
 # Notes
 
 ## Open questions about the spec
-- **Should low samples still count once the trip fraction is lowered past them?** I took rule 3 to say no, or one dip could raise a request just after an operator had said that those flows are fine. A monitor keeps only its run's highest flow, so the whole run starts again, which can put a request off by less than one sustained count.
-- **May a longer window hold back a request on a monitor from an earlier release?** Such a save doesn't tell a window that has run out from there never having been a request. To keep rule 1, I take the last request to be as recent as the save allows. So a request can wait, once, for up to as many samples as the window was lengthened by.
+None.
 
 ## Rules that must always hold
 1. Two cleaning requests are never raised within one hysteresis window of samples, even with a cleaning, a replacement, an adjustment or a restart from the latest save between them. The window is the one in use at the second.
-2. A sample whose net driving pressure is zero or less, or below the least that I set, or whose temperature is outside the table, is rejected and never affects a baseline or a request, whether it comes alone or through a `ScreenedInterval`.
+2. A sample whose net driving pressure is zero or less, or below the least that I set, or whose temperature is outside the table, or whose flow or any pressure is beyond its greatest, is rejected and never affects a baseline or a request, whether it comes alone or through a `ScreenedInterval`.
 3. I'm only asked to clean after normalized flow has stayed below the configured fraction of baseline for the sustained count, and the request stands until I acknowledge a cleaning or a replacement. The fraction and the count are those in use at the request. Neither advice nor a poor cleaning raises a request or holds one back, and an adjustment itself neither raises one nor clears one.
-4. Once there's a baseline, a decline that lasts is never missed while the skid has enough driving pressure, however little water it passes and however often the settings are adjusted.
+4. Once there's a baseline, a decline that lasts is never missed while the skid has enough driving pressure and its readings are within the greatests, however little water it passes and however often the settings are adjusted.
 5. A baseline is finite and above zero. Once learned, it stays put until I acknowledge a cleaning or a replacement, which starts a fresh one.
 6. The temperature lookup always falls within the table, and no sample can crash the controller.
 7. Handling a sample never allocates or frees memory. Nor does an acknowledgement, entering an original, an adjustment, or reading the original, a report, the advice or the alarm settings.
@@ -21,10 +20,11 @@
 - The temperature table runs from 0.0 to 45.0 °C and follows the usual curve for polyamide membranes, `exp(k × (1/(273 + T) − 1/298))`, where k is 3020 up to 25 °C and 2640 above.
 - Net driving pressure is the mean of the feed and concentrate pressures, less the permeate pressure, less a fixed osmotic pressure from the settings (0 unless it's set).
 - A baseline is the mean normalized flow of a configured number of samples, the first after start-up or an acknowledgement.
-- A rejected sample neither breaks a run of low ones nor uses up the hysteresis window, so a flaky sensor can't hide a decline or hasten a request.
+- A rejected sample neither breaks a run of low ones nor uses up the hysteresis window, so it can't hide a decline or hasten a request. A wrong reading that's accepted can.
 - If nobody cleans, a request is repeated after each hysteresis window, for as long as the decline lasts.
 - A skid that passes no water after a cleaning raises no request. It has no baseline, so it stays `:learning`.
 - A sample with a NaN or infinite reading is rejected too, as is one whose arithmetic overflows.
+- The greatest flow and the greatest pressure are each infinite unless set, and are refused by name unless they're above 0. They limit the distance from zero of the measured flow and of each of the three pressures, and exactly the greatest is accepted. Only `:not_finite` comes before `:beyond_greatest` as a reason.
 - A net driving pressure counts as zero if it's no more than a millionth of the sample's largest pressure, or of the reference pressure (taken as 100,000 at most). Rounding can leave that much where pressures cancel.
 - Exactly the least driving pressure is accepted. They're compared in F64s, so a tie in decimals can round either way.
 - If rounding puts a `ScreenedInterval`'s mean below the least driving pressure, its sample has the last kept reading's pressures, with the mean flow and temperature.
@@ -38,7 +38,7 @@
 - An adjustment is checked as a new monitor's settings are. If several values are wrong, it's refused for the first in the order above.
 - An adjusted window is measured from the last request. So a shorter one may be over already, and a longer one may start to hold requests back again. Before the first request, no window holds one back.
 - An adjusted sustained count is compared with the whole run of low samples so far.
-- A run of low samples outlasts an adjustment, unless one of its flows isn't low by the trip fraction in use at the next accepted sample. Then it starts again with that sample. A higher fraction doesn't make earlier samples low.
+- A run of low samples outlasts an adjustment, unless one of its flows isn't low by the trip fraction in use at the next accepted sample. Then all of it starts again with that sample, which can put a request off by less than one sustained count. A higher fraction doesn't make earlier samples low.
 - The recovery and replacement fractions are each 0 unless set, and are refused by name unless they're from 0 to 1. A baseline is compared with the fraction times the mark or the original, as a flow is with the trip fraction, and not by way of its share.
 - The first baseline that's completed after a new monitor or a replacement gets no report. It's the first mark, and is the original too unless one has been entered.
 - An original can be entered at any time, in place of any that's held. It changes the shares and the advice, but no mark. One that isn't finite and above zero is refused, and changes nothing.
@@ -49,4 +49,5 @@
 - A replacement may be acknowledged without advice. It does all that acknowledging a cleaning does, and forgets the original, even an entered one, the mark and the reports, whose numbers start again.
 - A save from before reports is restored with both fractions at 0 and no reports. Its baseline, or else the next that's completed, counts as the first, and its run is counted from the restore.
 - A save from before adjustments holds its run of low samples only up to the sustained count, and not their flows. So a higher count carries on from there, and any lower trip fraction starts the run again.
-- If such a save's window has run out, its last request counts as one window ago. If it needs no cleaning and has counted more samples than that since its last acknowledgement, it counts as that many ago.
+- If such a save's window has run out, its last request counts as one window ago. If it needs no cleaning and has counted more samples than that since its last acknowledgement, it counts as that many ago. That goes for a save that never raised a request too.
+- A save from before the greatests is restored with both infinite.

@@ -13,6 +13,8 @@ fn main() {
   var monitor = Monitor.new(Settings {
     reference_pressure: 10.0,  // Normalize to this net driving pressure, at 25 °C.
     least_driving_pressure: 5.0,
+    greatest_flow: 100.0,
+    greatest_pressure: 20.0,
     baseline_samples: 1,
     least_baseline_flow: 10.0,
     trip_fraction: 0.9,
@@ -202,14 +204,23 @@ Each is 0 unless it's set, which lets a stop, a start or a shut valve fool the m
 
 **A least that's set too high leaves the monitor blind.** It then rejects every sample, or never learns a baseline, and raises no request. So tell an operator if readings keep being left out while the skid runs, which is also how a failed sensor shows, or if `baseline_flow()` stays none.
 
-**A valve that's shut under driving pressure for part of an interval still lowers its mean,** since low flow alone never leaves a reading out. That can spoil a baseline or count as low, so don't add readings while you know that the valve is shut. The same goes for a faulty sensor whose readings look possible.
+**A valve that's shut under driving pressure for part of an interval still lowers its mean,** since low flow alone never leaves a reading out. That can spoil a baseline or count as low, so don't add readings while you know that the valve is shut.
+
+## Choosing the two greatests
+Each is infinite unless it's set, which lets one wild reading, such as a flow of 65535, condemn good membranes or hide fouled ones. A sample is rejected as `:beyond_greatest` if its measured flow, or any of its three pressures, is farther from zero than its greatest. Exactly the greatest is accepted.
+- **`greatest_flow`** should be above what clean membranes pass in the warmest water at the highest pressure, and below what the flow meter gives for a fault. The top of the meter's range is a fair start.
+- **`greatest_pressure`** should be above the highest feed pressure that the skid can run at, even when it's cold and fouled, and below what the gauges give for a fault. The pressure at which the skid shuts down, plus a margin, is a fair start.
+
+**A greatest that's set too low leaves the monitor blind,** since it then rejects true readings. As with a least, tell an operator if readings keep being left out while the skid runs.
+
+**A wrong reading within the greatests is still believed,** so set them no higher than they need to be. Use a screened interval too, since a plain `Interval` can average a wild reading into a sample that's within them.
 
 ## Saving
 Save after each acknowledgement, adjustment or entry of an original, and after each sample before you act on its outcome. An earlier save has forgotten what came after it, and so could repeat a request within the window. If `restore` returns none, tell an operator, since a new monitor is only right for clean membranes.
 
 `save` and `restore` take the place of `bytes.encode` and `bytes.try_decode`, which no longer take a `Monitor`. A controller with a saved record of its own keeps a save's bytes in it.
 
-`restore` reads what every earlier release saved, and any of those can be adjusted. A save from before reports has both fractions at 0 until they're adjusted, and no reports. That save's baseline, or else the next that's completed, counts as the first, and its run is counted from the restore. So its used membranes pass for new until an original is entered. A save from before the checksum has both leasts at 0 too. To set the leasts, start a new monitor at the next cleaning, and enter the original in it. An earlier release can't read a new save.
+`restore` reads what every earlier release saved, and any of those can be adjusted. A save from before reports has both fractions at 0 until they're adjusted, and no reports. That save's baseline, or else the next that's completed, counts as the first, and its run is counted from the restore. So its used membranes pass for new until an original is entered. A save from before the checksum has both leasts at 0 too, and one from before the greatests has both of those infinite. To set any of the four, start a new monitor at the next cleaning, and enter the original in it. An earlier release can't read a new save.
 
 A save from before adjustments doesn't hold its low flows, or when its last request was once the window has run out. The monitor assumes whatever can't raise a request too soon. So lowering its trip fraction starts its low run again, and lengthening its window can put off one request, by no more than the samples that were added. It also holds that run only up to the sustained count, so a higher count carries on from there.
 
@@ -232,7 +243,7 @@ These hold for any settings, and over any history of samples, cleanings, replace
 - `needs_cleaning` is true from a request until the next acknowledgement, and at no other time.
 
 **Samples**
-- A sample is rejected if its net driving pressure is zero or less or is below the least, or if its temperature is outside the table. A rejected sample changes nothing.
+- A sample is rejected if its flow or a pressure is beyond its greatest, if its net driving pressure is zero or less or is below the least, or if its temperature is outside the table. A rejected sample changes nothing.
 - Any other sample is accepted, with two possible exceptions. One is a net driving pressure that's too small to tell from rounding: a millionth or less of one of its pressures or of the reference pressure, or under 10⁻¹². The other is a flow or a pressure beyond ±10¹², in the sample or the settings.
 - Pressures that cancel on the gauges, such as 0.4, 0.2 and 0.3, are rejected however they round. That's for pressures up to 10⁷ that are within 10⁻⁸ of what the gauges show, and a reference pressure of at least 0.1.
 - The flow in an outcome is finite, and is the formula above, worked out in F64s. It equals the raw flow at the reference conditions, and less raw flow at the same conditions never makes it greater.
@@ -254,7 +265,7 @@ These hold for any settings, and over any history of samples, cleanings, replace
 
 **Averages**
 - An `Interval`'s mean is the sum of its readings over their count, field by field.
-- A screened interval leaves out and counts exactly the readings that its monitor would reject. Its sample is the mean of the rest.
+- A screened interval leaves out and counts exactly the readings that its monitor would reject. Its sample is the mean of the rest, so a reading beyond a greatest has no effect on it.
 - That sample is never below the least driving pressure. If the mean would be, the sample has the last kept reading's pressures instead.
 
 **Saves, panics and the heap**
@@ -264,7 +275,7 @@ These hold for any settings, and over any history of samples, cleanings, replace
 
 ## Where the proofs stop
 - **A decline is only caught in accepted samples, once there's a baseline.** So there's no request while the water is above 45 °C. Nor is there one if a cleaning leaves the skid with no flow, or with less than `least_baseline_flow`, since it then learns no baseline.
-- **The rules take readings on trust.** Flow and pressure aren't checked against a plausible range, so one wild reading, such as a flow of 65535, is accepted. It can spoil a baseline and the original, and so lead to false requests and false advice.
+- **The rules take readings within the greatests on trust.** A wrong one can hide a decline, or spoil a baseline and the original, and so lead to false requests and false advice.
 - **The rules carry across a restart only from the latest save, written by this release.** With any other save, they hold from the restore on, starting from whatever the monitor then holds. Reading an earlier release's save correctly is only tested.
 - Counts, runs and report numbers stop at 2⁶³ − 1.
 - The no-heap claims are checked for a native build of this package, and of the program in test/importer.sh. To check your own build, put `claim never allocates` and `claim never frees` on your function that calls it. They aren't checked for JavaScript.

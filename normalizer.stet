@@ -8,6 +8,7 @@ import ./temperature
 // If several apply, the first is given.
 pub type Rejection =
   | not_finite           // A reading is NaN or infinite.
+  | beyond_greatest      // The flow or a pressure is farther from zero than its greatest.
   | no_driving_pressure  // It's zero or less, or too small to tell from rounding.
   | below_least_driving_pressure
   | temperature_outside_table
@@ -17,11 +18,17 @@ pub type Normalizer {
   pub readonly reference_pressure: F64,
   pub readonly reference_factor: temperature.Factor,
   pub readonly osmotic_pressure: F64,
-  pub readonly least_driving_pressure: F64 = 0.0,  // Older saves don't have it.
+
+  // Older saves don't have these.
+  pub readonly least_driving_pressure: F64 = 0.0,
+  pub readonly greatest_flow: F64 = F64.infinity(),
+  pub readonly greatest_pressure: F64 = F64.infinity(),
 }
   where 0.0 < reference_pressure < F64.infinity(),
     0.0 <= osmotic_pressure < F64.infinity(),
-    0.0 <= least_driving_pressure < F64.infinity()
+    0.0 <= least_driving_pressure < F64.infinity(),
+    greatest_flow > 0.0,
+    greatest_pressure > 0.0
 
 pub Normalizer is Bytes
 
@@ -29,10 +36,12 @@ pub spec fn Normalizer.follows(self, settings: Settings) -> Bool {
   identical(@reference_pressure, settings.reference_pressure)
     and identical(@osmotic_pressure, settings.osmotic_pressure)
     and identical(@least_driving_pressure, settings.least_driving_pressure)
+    and identical(@greatest_flow, settings.greatest_flow)
+    and identical(@greatest_pressure, settings.greatest_pressure)
     and temperature.factor(settings.reference_celsius) == @reference_factor
 }
 
-// These two are README.md's formulas, for the claims. They're kept apart from the code that they
+// These three are README.md's rules, for the claims. They're kept apart from the code that they
 // check.
 pub spec fn Normalizer.net_pressure(self, sample: Sample) -> F64 {
   (sample.feed_pressure + sample.concentrate_pressure) / 2.0
@@ -47,6 +56,13 @@ pub spec fn Normalizer.normalizes(self, sample: Sample, flow: F64) -> Bool {
         * (@reference_pressure / @net_pressure(sample))
 }
 
+pub spec fn Normalizer.is_within_greatests(self, sample: Sample) -> Bool {
+  -@greatest_flow <= sample.permeate_flow <= @greatest_flow
+    and -@greatest_pressure <= sample.feed_pressure <= @greatest_pressure
+    and -@greatest_pressure <= sample.concentrate_pressure <= @greatest_pressure
+    and -@greatest_pressure <= sample.permeate_pressure <= @greatest_pressure
+}
+
 pub fn Normalizer.new(settings: Settings) -> Normalizer fails BadSetting {
   claim if succeeds { result.follows(settings) }
 
@@ -56,7 +72,17 @@ pub fn Normalizer.new(settings: Settings) -> Normalizer fails BadSetting {
   reference_factor = temperature.factor(reference_celsius) else fail :reference_celsius
   if not (0.0 <= osmotic_pressure < F64.infinity()) { fail :osmotic_pressure }
   if not (0.0 <= least_driving_pressure < F64.infinity()) { fail :least_driving_pressure }
-  Normalizer { reference_pressure, reference_factor, osmotic_pressure, least_driving_pressure }
+  if not (settings.greatest_flow > 0.0) { fail :greatest_flow }
+  if not (settings.greatest_pressure > 0.0) { fail :greatest_pressure }
+
+  Normalizer {
+    reference_pressure,
+    reference_factor,
+    osmotic_pressure,
+    least_driving_pressure,
+    greatest_flow: settings.greatest_flow,
+    greatest_pressure: settings.greatest_pressure,
+  }
 }
 
 pub fn Normalizer.flow(self, sample: Sample) -> F64 fails Rejection {
@@ -72,7 +98,14 @@ pub fn Normalizer.flow(self, sample: Sample) -> F64 fails Rejection {
     0.0 < @net_pressure(sample) < @least_driving_pressure
   }
 
+  // So with neither greatest set, no sample is rejected for this one.
+  claim (fails :beyond_greatest) == (sample.is_finite() and not @is_within_greatests(sample))
+
   if not sample.is_finite() { fail :not_finite }
+  if sample.permeate_flow.abs() > @greatest_flow or largest_pressure(sample) > @greatest_pressure {
+    fail :beyond_greatest
+  }
+
   pressure = @driving_pressure(sample)
   if pressure <= @rounding_margin(sample) { fail :no_driving_pressure }
   if pressure < @least_driving_pressure { fail :below_least_driving_pressure }
@@ -93,13 +126,15 @@ pub fn Normalizer.driving_pressure(self, sample: Sample) -> F64 {
 // by that would give an enormous flow. A millionth is more than an F32 or an Interval leaves, and
 // less than a gauge can show.
 fn Normalizer.rounding_margin(self, sample: Sample) -> F64 {
-  feed_side = max(sample.feed_pressure.abs(), sample.concentrate_pressure.abs())
-  largest = max(feed_side, sample.permeate_pressure.abs())
-
   // Readings on both sides of zero can average to nothing but rounding, so the reference pressure
   // gives them a scale. A bar in pascals is enough, and keeps a wrong reference pressure from
   // making a running skid look stopped.
-  1e-6 * max(largest, min(@reference_pressure, 1e5))
+  1e-6 * max(largest_pressure(sample), min(@reference_pressure, 1e5))
+}
+
+fn largest_pressure(sample: Sample) -> F64 {
+  feed_side = max(sample.feed_pressure.abs(), sample.concentrate_pressure.abs())
+  max(feed_side, sample.permeate_pressure.abs())
 }
 
 // At the reference temperature and pressure, there's nothing to correct.

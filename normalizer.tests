@@ -1,4 +1,4 @@
-import ./fixtures { at_reference, brackish, gauged, usual }
+import ./fixtures { at_reference, bounded, brackish, gauged, running, usual }
 
 fn normalized(sample: Sample) -> F64 { Normalizer.new(usual).flow(sample) }
 
@@ -66,6 +66,26 @@ test "that reason comes after no driving pressure, and before the temperature" {
   expect normalizer.flow(hot) fails :below_least_driving_pressure
 }
 
+test "exactly a greatest is accepted" {
+  sample = each(running(100.0), running(-100.0), gauged(20.0, 12.0, 1.0, 40.0))
+  expect Normalizer.new(bounded).flow(sample) succeeds
+  expect Normalizer.new(bounded).flow(gauged(20.0, 20.0, -20.0, 40.0)) succeeds
+}
+
+test "what's beyond one is rejected, for a reason that only not being finite comes before" {
+  (normalizer, sign) = (Normalizer.new(bounded), each(1.0, -1.0))
+  wild = each(
+    running(sign * 100.1),
+    gauged(sign * 20.1, 12.0, 1.0, 40.0),
+    gauged(14.0, sign * 20.1, 1.0, 40.0),
+    gauged(14.0, 12.0, sign * 20.1, 40.0),
+  )
+
+  expect normalizer.flow(Sample { ..wild, celsius: each(25.0, 50.0) }) fails :beyond_greatest
+  expect normalizer.flow(Sample { ..wild, celsius: F64.nan() }) fails :not_finite
+  expect normalizer.flow(running(sign * F64.infinity())) fails :not_finite
+}
+
 test "the table's ends are accepted, and what's past them is rejected" {
   expect normalized(Sample { ..at_reference, celsius: each(0.0, 45.0) }) succeeds
   outside = Sample { ..at_reference, celsius: each(-0.01, 45.01) }
@@ -108,4 +128,13 @@ test "a bad setting is named" {
   }) fails :least_driving_pressure
 }
 
+test "a greatest has to be above 0, and may be infinite" {
+  bad = each(0.0, -1.0, F64.nan())
+  expect Normalizer.new(Settings { ..usual, greatest_flow: bad }) fails :greatest_flow
+  expect Normalizer.new(Settings { ..usual, greatest_pressure: bad }) fails :greatest_pressure
+  good = each(5e-324, F64.infinity())
+  expect Normalizer.new(Settings { ..usual, greatest_flow: good, greatest_pressure: good }) succeeds
+}
+
+expect "{BadSetting.greatest_flow}" == "greatest_flow has to be above 0"
 expect "{BadSetting.reference_celsius}" == "reference_celsius has to be from 0 to 45"

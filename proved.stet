@@ -464,13 +464,14 @@ pub fn advice_follows_the_last_two_cleanings(start: Monitor, events: [Event]) ->
   true
 }
 
-// Whatever came before it, a sample without enough driving pressure or outside the table is
-// rejected, and any other that a real skid could give is accepted, however little its flow, and
-// normalized by the same settings.
+// Whatever came before it, a sample that's beyond a greatest, without enough driving pressure or
+// outside the table is rejected. Any other that a real skid could give is accepted, however little
+// its flow, and normalized by the same settings.
 pub fn only_bad_samples_are_rejected(start: Monitor, events: [Event], sample: Sample) -> Outcome {
   spec pressure = start.normalizer.net_pressure(sample)
   spec is_enough = pressure >= start.normalizer.least_driving_pressure
   spec is_in_table = 0.0 <= sample.celsius <= 45.0
+  spec is_good = is_enough and is_in_table and start.normalizer.is_within_greatests(sample)
   spec is_realistic = sample.feed_pressure.abs() <= 1e12
     and sample.concentrate_pressure.abs() <= 1e12
     and sample.permeate_pressure.abs() <= 1e12
@@ -486,13 +487,9 @@ pub fn only_bad_samples_are_rejected(start: Monitor, events: [Event], sample: Sa
     and pressure > 1e-6 * min(start.normalizer.reference_pressure, 1e5)
 
   claim succeeds
-  claim if succeeds and not (pressure > 0.0 and is_enough and is_in_table) {
-    result is :rejected(_)
-  }
+  claim if succeeds and not (pressure > 0.0 and is_good) { result is :rejected(_) }
 
-  claim if succeeds and is_clear_of_zero and is_enough and is_in_table and is_realistic {
-    result is not :rejected(_)
-  }
+  claim if succeeds and is_clear_of_zero and is_good and is_realistic { result is not :rejected(_) }
 
   claim if succeeds
       and result is :learning(flow) | :normal(flow) | :low(flow) | :cleaning_request(flow) {

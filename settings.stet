@@ -84,6 +84,8 @@ pub table BadSetting     | requirement: Str {
   least_baseline_flow    | "finite and at least 0"
   recovery_fraction      | "from 0 to 1"
   replacement_fraction   | "from 0 to 1"
+  greatest_flow          | "above 0"
+  greatest_pressure      | "above 0"
 }
 
 pub BadSetting is Shown {

@@ -142,6 +142,8 @@ pub fn Monitor.new(chosen: Settings) -> Monitor fails BadSetting {
       and 0.0 <= chosen.reference_celsius <= 45.0
       and 0.0 <= chosen.osmotic_pressure < F64.infinity()
       and 0.0 <= chosen.least_driving_pressure < F64.infinity()
+      and chosen.greatest_flow > 0.0
+      and chosen.greatest_pressure > 0.0
       and chosen.baseline_samples >= 1
       and 0.0 <= chosen.least_baseline_flow < F64.infinity()
       and 0.0 < chosen.trip_fraction <= 1.0

@@ -9,6 +9,8 @@ const settings = Settings {
   reference_pressure: 10.0,
   osmotic_pressure: 2.0,
   least_driving_pressure: 5.0,
+  greatest_flow: 100.0,
+  greatest_pressure: 20.0,
   baseline_samples: 24,
   least_baseline_flow: 10.0,
   trip_fraction: 0.9,

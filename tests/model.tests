@@ -47,6 +47,11 @@ fn Model.baseline_and_rest(self) -> (F64, List<Flow>)? {
 }
 
 fn Model.observe(edit self, sample: Sample) -> Outcome {
+  gauges = [sample.feed_pressure, sample.concentrate_pressure, sample.permeate_pressure]
+  is_wild = sample.permeate_flow.abs() > @settings.greatest_flow
+    or gauges.any(gauge => gauge.abs() > @settings.greatest_pressure)
+  if is_wild { return :rejected(:beyond_greatest) }
+
   pressure = 0.5 * sample.feed_pressure
     + 0.5 * sample.concentrate_pressure
     - (sample.permeate_pressure + @settings.osmotic_pressure)
@@ -188,11 +193,15 @@ fn random_adjustment(edit rng: random.Rng, in_use: AlarmSettings) -> AlarmSettin
 
 test "the monitor agrees with a plain version over a long history" (seed: u32) {
   var rng = random.new(seed)
+  (greatest_flow, greatest_pressure) =
+    each((F64.infinity(), F64.infinity()), (30.0 + rng.float() * 20.0, F64(12 + rng.below(4))))
   settings = Settings {
     reference_pressure: 5.0 + rng.float() * 10.0,
     reference_celsius: rng.float() * 45.0,
     osmotic_pressure: F64(rng.below(3)),
     least_driving_pressure: each(0.0, F64(1 + rng.below(8))),
+    greatest_flow,
+    greatest_pressure,
     baseline_samples: 1 + rng.below(4),
     least_baseline_flow: each(0.0, rng.float() * 30.0),
     trip_fraction: 0.5 + rng.float() / 2.0,

@@ -27,6 +27,7 @@ None.
 - The greatest flow and the greatest pressure are each infinite unless set, and are refused by name unless they're above 0. They limit the distance from zero of the measured flow and of each of the three pressures, and exactly the greatest is accepted. Only `:not_finite` comes before `:beyond_greatest` as a reason.
 - A net driving pressure counts as zero if it's no more than a millionth of the sample's largest pressure, or of the reference pressure (taken as 100,000 at most). Rounding can leave that much where pressures cancel.
 - Exactly the least driving pressure is accepted. They're compared in F64s, so a tie in decimals can round either way.
+- If rounding puts a field of a `ScreenedInterval`'s mean beyond its greatest, its sample has the greatest there. A sum that overflows stays infinite.
 - If rounding puts a `ScreenedInterval`'s mean below the least driving pressure, its sample has the last kept reading's pressures, with the mean flow and temperature.
 - A temperature is tested against the table's ends before it's rounded, so 45.01 °C is rejected. One that's halfway between two tenths rounds up.
 - A flow is compared with the fraction times the baseline in F64s, and isn't low if they're equal. A tie in decimals can round either way, so 11.7 is below 0.9 of 13.

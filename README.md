@@ -266,7 +266,8 @@ These hold for any settings, and over any history of samples, cleanings, replace
 **Averages**
 - An `Interval`'s mean is the sum of its readings over their count, field by field.
 - A screened interval leaves out and counts exactly the readings that its monitor would reject. Its sample is the mean of the rest, so a reading beyond a greatest has no effect on it.
-- That sample is never below the least driving pressure. If the mean would be, the sample has the last kept reading's pressures instead.
+- That sample is never rejected for being beyond a greatest. If a field of the mean is finite but beyond one, as rounding can leave it, the sample has the greatest there.
+- Nor is it ever below the least driving pressure. If the mean would be, the sample has the last kept reading's pressures instead.
 
 **Saves, panics and the heap**
 - A save that this release writes is always restored exactly as it was. It's refused if one byte is changed, if it's cut short, or if bytes are added at its end.

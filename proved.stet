@@ -4,6 +4,7 @@
 // that no setting can overflow them and escape a rule.
 
 import ./envelope
+import ./normalizer { Normalizer }
 import ./skidflow { AlarmSettings, Interval, Monitor, Outcome, Report, Sample, Settings }
 
 pub type Event =
@@ -506,9 +507,29 @@ pub fn only_bad_samples_are_rejected(start: Monitor, events: [Event], sample: Sa
   monitor.observe(sample)
 }
 
+spec fn no_farther_than(greatest: F64, value: F64) -> F64 {
+  if greatest < value < F64.infinity() { return greatest }
+  if -F64.infinity() < value < -greatest { -greatest } else { value }
+}
+
+// The sample that's due from readings with this plain mean. A field that's finite but beyond its
+// greatest is at the greatest instead. If the pressures are then below the least, they're the last
+// reading's.
+spec fn screened_sample(limits: Normalizer, plain: Sample, last: Sample) -> Sample {
+  mean = Sample {
+    feed_pressure: no_farther_than(limits.greatest_pressure, plain.feed_pressure),
+    concentrate_pressure: no_farther_than(limits.greatest_pressure, plain.concentrate_pressure),
+    permeate_pressure: no_farther_than(limits.greatest_pressure, plain.permeate_pressure),
+    permeate_flow: no_farther_than(limits.greatest_flow, plain.permeate_flow),
+    celsius: plain.celsius,
+  }
+
+  if not (limits.net_pressure(mean) < limits.least_driving_pressure) { return mean }
+  Sample { ..last, permeate_flow: mean.permeate_flow, celsius: mean.celsius }
+}
+
 // Gives each reading both to a monitor and to its screened interval, whose sample is then made only
-// from those that the monitor accepted, and which has counted the others. The sample is their plain
-// mean, but with the last one's pressures if the mean's fall below the least.
+// from those that the monitor accepted, and which has counted the others.
 pub fn only_accepted_readings_are_averaged(start: Monitor, events: [Event]) -> ProofOnly<Bool> {
   claim succeeds and result
 
@@ -533,13 +554,8 @@ pub fn only_accepted_readings_are_averaged(start: Monitor, events: [Event]) -> P
   (average, plain) = (screened.finish(), accepted.finish())
   proof_only(
     average.left_out == rejected and match (plain, last) {
-      (some(mean), some(reading))
-        if start.normalizer.net_pressure(mean) < start.normalizer.least_driving_pressure =>
-          identical(average.sample, some(Sample {
-            ..reading,
-            permeate_flow: mean.permeate_flow,
-            celsius: mean.celsius,
-          }))
+      (some(mean), some(reading)) =>
+        identical(average.sample, some(screened_sample(start.normalizer, mean, reading)))
       else => identical(average.sample, plain)
     }
   )

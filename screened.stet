@@ -17,6 +17,7 @@ pub type ScreenedInterval {
 } where left_out >= 0
   claim if @latest_kept is some(reading) {
     not (@normalizer.net_pressure(reading) < @normalizer.least_driving_pressure)
+      and @normalizer.is_within_greatests(reading)
   }
 
 internal fn ScreenedInterval.new(normalizer: Normalizer) -> ScreenedInterval {
@@ -52,10 +53,21 @@ pub fn ScreenedInterval.finish(edit self) -> Average {
     not (@normalizer.net_pressure(sample) < @normalizer.least_driving_pressure)
   }
 
+  // Nor do readings within the greatests make one that's rejected for being beyond them.
+  claim if result.sample is some(sample) { @normalizer.flow(sample) never fails :beyond_greatest }
+
   var ended = replace(edit self, ScreenedInterval.new(@normalizer))
   left_out = ended.left_out
-  (some(mean), some(latest)) = (ended.kept.finish(), ended.latest_kept)
+  (some(plain), some(latest)) = (ended.kept.finish(), ended.latest_kept)
     else return Average { sample: none, left_out }
+
+  mean = Sample {
+    feed_pressure: held_within(plain.feed_pressure, @normalizer.greatest_pressure),
+    concentrate_pressure: held_within(plain.concentrate_pressure, @normalizer.greatest_pressure),
+    permeate_pressure: held_within(plain.permeate_pressure, @normalizer.greatest_pressure),
+    permeate_flow: held_within(plain.permeate_flow, @normalizer.greatest_flow),
+    celsius: plain.celsius,
+  }
 
   // If the readings are all at the least driving pressure, their mean can round to just below it,
   // and the monitor would never see this skid. Any one of them then has the right pressure.
@@ -66,4 +78,10 @@ pub fn ScreenedInterval.finish(edit self) -> Average {
   }
 
   Average { sample, left_out }
+}
+
+// If the readings are all at a greatest, their mean can round to just beyond it. One whose sum
+// overflowed says nothing of them, so it's left for the monitor to reject.
+fn held_within(mean: F64, greatest: F64) -> F64 {
+  if mean.is_finite() { mean.clamp(-greatest, greatest) } else { mean }
 }

@@ -1,5 +1,6 @@
 // One wild reading mustn't condemn good membranes, or hide fouled ones.
 
+import random
 import skidflow { Monitor, Outcome, Sample, Settings }
 import ../fixtures { bounded, gauged, running, wearing }
 import ./steps { learn }
@@ -48,4 +49,37 @@ test "a wild flow doesn't hide a decline" {
   }
 
   expect interval_with(edit monitor, fouled, spike) == (:cleaning_request(20.0), 1)
+}
+
+// The plain mean of each of these two rounds to just above it.
+test "readings at exactly the greatests make a sample that's accepted" {
+  var monitor = Monitor.new(Settings { ..bounded, greatest_flow: 40.4, greatest_pressure: 14.1 })
+  reading = gauged(14.1, 12.0, 1.0, each(40.4, -40.4))
+  expect interval_with(edit monitor, reading, reading) is (:learning(_), 0)
+}
+
+// Their gauges show the least driving pressure too, which their mean may also round past.
+test "so do any number of them, at any greatests" (seed: u32) {
+  var rng = random.new(seed)
+  (flow, pressure) = (F64(1 + rng.below(999)) / 10.0, F64(101 + rng.below(999)) / 10.0)
+  reading = each(
+    gauged(pressure, pressure, pressure - 7.0, flow),
+    gauged(7.0 - pressure, 7.0 - pressure, -pressure, -flow),
+  )
+
+  var monitor =
+    Monitor.new(Settings { ..bounded, greatest_flow: flow, greatest_pressure: pressure })
+  var interval = monitor.screened_interval()
+  for _ in 0..1 + rng.below(100) { interval.add(reading) }
+
+  // A tie in decimals can round either way, but the sample has to go the way that its readings did.
+  expect match interval.finish().sample {
+    some(sample) => monitor.observe(sample) is :learning(_)
+    none => monitor.observe(reading) == :rejected(:below_least_driving_pressure)
+  }
+}
+
+test "a sum that overflows isn't taken for the greatest flow" {
+  var monitor = Monitor.new(Settings { ..bounded, greatest_flow: each(1e308, F64.infinity()) })
+  expect interval_with(edit monitor, running(1e307), running(1e307)) == (:rejected(:not_finite), 0)
 }

@@ -354,6 +354,9 @@ pub fn Monitor.baseline_flow(self) -> F64? {
   @baseline.flow()
 }
 
+// True while a baseline has taken so long that an operator should be told.
+pub fn Monitor.is_baseline_overdue(self) -> Bool { false }
+
 // The normalized flow of the membranes when they were new. It's their first baseline, unless
 // another has been entered, and is none until there's one or the other.
 pub fn Monitor.original_flow(self) -> F64? {

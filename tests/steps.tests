@@ -44,3 +44,15 @@ pub fn outcomes(edit monitor: Monitor, flows: [F64]) -> Text {
 
   seen
 }
+
+// Gives a sample for each flow while there's no baseline, and returns an O for each that leaves the
+// baseline overdue, and a dot for each other.
+pub fn overdue(edit monitor: Monitor, flows: [F64]) -> Text {
+  var seen = ""
+  for flow in flows {
+    expect monitor.observe(running(flow)) == :learning(flow)
+    seen.add(if monitor.is_baseline_overdue() { "O" } else { "." })
+  }
+
+  seen
+}

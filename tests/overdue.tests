@@ -1,0 +1,34 @@
+// A monitor that can't learn a baseline raises no request, so it has to say so.
+
+import skidflow { AlarmSettings, Monitor, Sample }
+import ../fixtures { bounded, running, wearing_alarms }
+import ./steps { learn, overdue, reports }
+
+fn after_40() -> Monitor {
+  var monitor = Monitor.new(bounded)
+  learn(edit monitor, 40.0)
+  monitor
+}
+
+test "membranes that a cleaning ruins leave the baseline overdue, until there is one" {
+  var monitor = after_40()
+  monitor.acknowledge_cleaning()
+  expect overdue(edit monitor, [9.0; 3]) == "..."
+  expect monitor.observe(Sample { ..running(9.0), celsius: 50.0 }) is :rejected(_)
+  expect not monitor.is_baseline_overdue()
+  expect overdue(edit monitor, [9.0]) == "O" and not monitor.needs_cleaning
+
+  monitor.adjust(AlarmSettings { ..wearing_alarms, sustained_samples: 3 })
+  expect not monitor.is_baseline_overdue()
+  expect overdue(edit monitor, [40.0, 40.0]) == "O."
+  expect monitor.baseline_flow() == 40.0 and reports(monitor).map(report => report.number) == [1]
+
+  monitor.acknowledge_cleaning()
+  expect overdue(edit monitor, [9.0]) == "."
+}
+
+test "a new monitor's baseline is overdue unless it's complete in time" {
+  (flows, expected) = each(([9.0, 9.0, 40.0, 40.0], "...."), ([9.0, 9.0, 9.0, 40.0], "...O"))
+  var monitor = Monitor.new(bounded)
+  expect overdue(edit monitor, flows) == expected
+}

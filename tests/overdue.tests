@@ -32,3 +32,16 @@ test "a new monitor's baseline is overdue unless it's complete in time" {
   var monitor = Monitor.new(bounded)
   expect overdue(edit monitor, flows) == expected
 }
+
+test "a stuck acknowledgement leaves the baseline overdue" {
+  var monitor = after_40(), seen = ""
+  is_replacement = each(false, true)
+  for _ in 0..4 {
+    if is_replacement { monitor.acknowledge_replacement() } else { monitor.acknowledge_cleaning() }
+    seen.add(overdue(edit monitor, [20.0]))
+  }
+
+  expect seen == "...O"
+  monitor.acknowledge_replacement()
+  expect monitor.is_baseline_overdue()
+}

@@ -314,6 +314,22 @@ pub fn baseline_is_learned_on_time(start: Monitor, events: [Event]) -> Bool {
   true
 }
 
+// A monitor that keeps accepting samples is never silently without a baseline for long, whatever
+// state it started in, whatever their flows are and however often it's acknowledged.
+pub fn a_missing_baseline_is_soon_noticed(start: Monitor, events: [Event]) -> Bool {
+  claim succeeds and result
+
+  var monitor = start, waited = i128(0)
+  for event in events {
+    if apply(edit monitor, event) is some(outcome) and outcome is not :rejected(_) { waited += 1 }
+    if monitor.baseline_flow() is not none { waited = 0 }
+    allowed = i128(start.baseline.needed) + monitor.alarm_settings().sustained_samples
+    if waited >= allowed and not monitor.is_baseline_overdue() { return false }
+  }
+
+  true
+}
+
 // A baseline is never below or above all the flows that it was learned from, so neither a trickle
 // nor anything from before the last cleaning can drag it down. A restored monitor's mean stands for
 // the flows it had seen.

@@ -1,7 +1,7 @@
 # Notes
 
 ## Open questions about the spec
-None.
+- **Should a stuck acknowledgement be noticed if baselines still complete?** With 1 baseline sample, a panel that acknowledges before every sample makes each one a new baseline. The same goes for any panel that acknowledges just as a baseline is complete. No request is raised, and the baseline is never overdue, since the monitor keeps having one. I kept to the ticket's count, and README.md warns of it.
 
 ## Rules that must always hold
 1. Two cleaning requests are never raised within one hysteresis window of samples, even with a cleaning, a replacement, an adjustment or a restart from the latest save between them. The window is the one in use at the second.
@@ -10,11 +10,12 @@ None.
 4. Once there's a baseline, a decline that lasts is never missed while the skid has enough driving pressure and its readings are within the greatests, however little water it passes and however often the settings are adjusted.
 5. A baseline is finite and above zero. Once learned, it stays put until I acknowledge a cleaning or a replacement, which starts a fresh one.
 6. The temperature lookup always falls within the table, and no sample can crash the controller.
-7. Handling a sample never allocates or frees memory. Nor does an acknowledgement, entering an original, an adjustment, or reading the original, a report, the advice or the alarm settings.
+7. Handling a sample never allocates or frees memory. Nor does an acknowledgement, entering an original, an adjustment, or reading the original, a report, the advice or the alarm settings, or asking whether the baseline is overdue.
 8. A save comes back exactly as it was. One with a byte changed, cut short or with bytes added never comes back, even as an older save. Saves from every earlier release are still restored.
 9. Replacement is advised exactly when the last two reports since a replacement are both below the replacement fraction now in use, of the original now held.
 10. Once there's an original, only entering another or acknowledging a replacement changes it.
 11. An adjustment never changes the baseline, even one that's partly learned, the original, the mark or a report that's been made. One that's refused, or that gives the values already in use, changes nothing.
+12. A monitor that keeps accepting samples soon has a baseline or says that it's overdue, however often it's acknowledged.
 
 ## Other rules
 - The temperature table runs from 0.0 to 45.0 °C and follows the usual curve for polyamide membranes, `exp(k × (1/(273 + T) − 1/298))`, where k is 3020 up to 25 °C and 2640 above.
@@ -22,7 +23,8 @@ None.
 - A baseline is the mean normalized flow of a configured number of samples, the first after start-up or an acknowledgement.
 - A rejected sample neither breaks a run of low ones nor uses up the hysteresis window, so it can't hide a decline or hasten a request. A wrong reading that's accepted can.
 - If nobody cleans, a request is repeated after each hysteresis window, for as long as the decline lasts.
-- A skid that passes no water after a cleaning raises no request. It has no baseline, so it stays `:learning`.
+- A skid that passes no water after a cleaning raises no request. It has no baseline, so it stays `:learning`, and its baseline becomes overdue.
+- The baseline is overdue while there's none, and the samples accepted since there last was one, or since the monitor was new, number at least the baseline samples plus the sustained count now in use. An acknowledgement of either kind doesn't restart that count while there's no baseline. Being overdue changes no outcome, request, report or advice.
 - A sample with a NaN or infinite reading is rejected too, as is one whose arithmetic overflows.
 - The greatest flow and the greatest pressure are each infinite unless set, and are refused by name unless they're above 0. They limit the distance from zero of the measured flow and of each of the three pressures, and exactly the greatest is accepted. Only `:not_finite` comes before `:beyond_greatest` as a reason.
 - A net driving pressure counts as zero if it's no more than a millionth of the sample's largest pressure, or of the reference pressure (taken as 100,000 at most). Rounding can leave that much where pressures cancel.
@@ -46,9 +48,9 @@ None.
 - Each later baseline makes one report once it's complete, however many cleanings were acknowledged on the way. Reports are numbered from 1, and the latest eight are kept.
 - A cleaning is poor if its baseline is below the recovery fraction of its mark, by the fraction in use when that baseline is completed. Its baseline becomes the next mark, unless it's the first that's poor against that mark, which then stays for one more try.
 - A report's run is how many accepted samples were compared with the baseline before it, so `:learning` samples don't count.
-- A run and a report's number stop at 2⁶³ − 1. A share is infinite if the original is so tiny that the division overflows.
+- A run, a report's number and the count toward being overdue stop at 2⁶³ − 1. A share is infinite if the original is so tiny that the division overflows.
 - A replacement may be acknowledged without advice. It does all that acknowledging a cleaning does, and forgets the original, even an entered one, the mark and the reports, whose numbers start again.
 - A save from before reports is restored with both fractions at 0 and no reports. Its baseline, or else the next that's completed, counts as the first, and its run is counted from the restore.
 - A save from before adjustments holds its run of low samples only up to the sustained count, and not their flows. So a higher count carries on from there, and any lower trip fraction starts the run again.
 - If such a save's window has run out, its last request counts as one window ago. If it needs no cleaning and has counted more samples than that since its last acknowledgement, it counts as that many ago. That goes for a save that never raised a request too.
-- A save from before the greatests is restored with both infinite.
+- A save from before the greatests is restored with both infinite, and its count toward being overdue starts at the restore.

@@ -319,12 +319,39 @@ pub fn baseline_is_learned_on_time(start: Monitor, events: [Event]) -> Bool {
 pub fn a_missing_baseline_is_soon_noticed(start: Monitor, events: [Event]) -> Bool {
   claim succeeds and result
 
-  var monitor = start, waited = i128(0)
-  for event in events {
+  var monitor = start, waited = 0
+  for at, event in events {
+    invariant monitor.baseline.needed == start.baseline.needed
+    invariant 0 <= waited <= min(at, monitor.waited)
+
     if apply(edit monitor, event) is some(outcome) and outcome is not :rejected(_) { waited += 1 }
     if monitor.baseline_flow() is not none { waited = 0 }
     allowed = i128(start.baseline.needed) + monitor.alarm_settings().sustained_samples
     if waited >= allowed and not monitor.is_baseline_overdue() { return false }
+  }
+
+  true
+}
+
+// The baseline is overdue exactly while there's none, and the samples accepted since there last was
+// one have reached the baseline's count plus the sustained count in use.
+pub fn baseline_is_overdue_on_time(start: Monitor, events: [Event]) -> Bool {
+  claim succeeds and result
+
+  var monitor = start, waited = i128(start.waited)
+  for event in events {
+    invariant monitor.baseline.needed == start.baseline.needed and monitor.waited == waited
+
+    outcome = apply(edit monitor, event)
+    if monitor.baseline_flow() is not none {
+      waited = 0
+    } else if outcome is some(:learning(_)) {
+      waited = min(waited + 1, Int.max_value())
+    }
+
+    allowed = i128(start.baseline.needed) + monitor.alarm_settings().sustained_samples
+    is_due = monitor.baseline_flow() is none and waited >= allowed
+    if monitor.is_baseline_overdue() != is_due { return false }
   }
 
   true

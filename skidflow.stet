@@ -15,7 +15,7 @@ import ./sample
 import ./screened
 import ./settings
 import ./trip { Trip, TripV1 }
-import ./wear { Flow, Wear }
+import ./wear { Count, Flow, Wear, one_more }
 
 pub type Sample = sample.Sample
 pub type Interval = sample.Interval
@@ -54,11 +54,16 @@ pub type Monitor {
   internal readonly trip: Trip,
   internal readonly wear: Wear,
 
+  // How many samples have been accepted since there was last a baseline. Only completing one starts
+  // this again, so that acknowledgements can't keep it low. Older saves don't have it.
+  internal readonly waited: Count = 0,
+
   // True from a cleaning request until the next acknowledgement.
   pub readonly needs_cleaning: Bool,
 } where 0.0 <= least_baseline_flow < F64.infinity(), 0.0 < trip_fraction <= 1.0
   // No baseline is complete without having been taken in.
   claim if @baseline.flow() is not none { @wear.mark is not none }
+  claim if @baseline.flow() is not none { @waited == 0 }
 
 // This isn't pub, so that nothing but `save` writes a monitor, and every save has a checksum.
 Monitor is Bytes {
@@ -166,6 +171,7 @@ pub fn Monitor.new(chosen: Settings) -> Monitor fails BadSetting {
 
   claim if succeeds {
     result.baseline.learned == 0
+      and result.waited == 0
       and result.trip.low_run == 0
       and result.trip.highest_low == 0.0
       and result.trip.since_request == Int.max_value()
@@ -227,7 +233,13 @@ pub fn Monitor.observe(edit self, reading: Sample) -> Outcome {
   clean_flow = @baseline_flow() else {
     // A shut valve can still pass a trickle, which would drag the baseline down and hide fouling.
     if reading.permeate_flow >= @least_baseline_flow { @baseline.learn(flow) }
-    if @baseline.flow() is some(completed) { @wear.add_baseline(completed) }
+    if @baseline.flow() is some(completed) {
+      @wear.add_baseline(completed)
+      @waited = 0
+    } else {
+      @waited = one_more(@waited)
+    }
+
     _ = @trip.count(none)  // The hysteresis window runs on while a baseline is learned.
     return :learning(flow)
   }
@@ -354,8 +366,17 @@ pub fn Monitor.baseline_flow(self) -> F64? {
   @baseline.flow()
 }
 
-// True while a baseline has taken so long that an operator should be told.
-pub fn Monitor.is_baseline_overdue(self) -> Bool { false }
+// True while there's no baseline, though enough samples have been accepted to learn one and then
+// see a sustained decline. Tell an operator, since no request can be raised without one.
+pub fn Monitor.is_baseline_overdue(self) -> Bool {
+  claim never allocates
+  claim never frees
+  claim never panics
+  claim if result { @baseline_flow() is none }
+
+  // The sum of the two settings could overflow.
+  @waited - @baseline.needed >= @trip.sustained_samples
+}
 
 // The normalized flow of the membranes when they were new. It's their first baseline, unless
 // another has been entered, and is none until there's one or the other.

@@ -74,6 +74,14 @@ fn is_worn(edit monitor: Monitor, original: F64, is_replaced: Bool) -> Bool {
   monitor.is_replacement_advised() or (monitor.recent_report(0)?.is_poor else false)
 }
 
+fn is_blind(monitor: Monitor) -> Bool {
+  claim never allocates
+  claim never frees
+  claim never panics
+
+  monitor.is_baseline_overdue()
+}
+
 fn tune(edit monitor: Monitor, trip_fraction: F64) {
   claim never allocates
   claim never frees
@@ -107,7 +115,7 @@ fn main() {
     Console.print("{is_worn(edit monitor, reading.permeate_flow, arg.size == 1)}")
   }
 
-  Console.print("{monitor.needs_cleaning}")
+  Console.print("{monitor.needs_cleaning} {is_blind(monitor)}")
 }
 END
 stet prove

@@ -20,6 +20,9 @@ type Model {
   // Whether each accepted sample raised a request.
   requests: List<Bool> = [],
 
+  // Whether each accepted sample left the monitor with a baseline.
+  had_baseline: List<Bool> = [],
+
   // These two are since the last replacement.
   ended_spells: List<Spell> = [],
   entered_original: F64? = none,
@@ -71,6 +74,7 @@ fn Model.observe(edit self, sample: Sample) -> Outcome {
 
   outcome = @judge(flow)
   @requests.push(outcome is :cleaning_request(_))
+  @had_baseline.push(@baseline_and_rest() is not none)
   outcome
 }
 
@@ -94,6 +98,13 @@ fn Model.judge(self, flow: F64) -> Outcome {
   } else {
     :low(flow)
   }
+}
+
+fn Model.is_baseline_overdue(self) -> Bool {
+  latest = @had_baseline.reversed()
+  since_baseline = latest.find(true) else latest.size
+  @baseline_and_rest() is none
+    and since_baseline >= @settings.baseline_samples + @settings.sustained_samples
 }
 
 fn Model.spells(self) -> List<Spell> {
@@ -236,7 +247,11 @@ test "the monitor agrees with a plain version over a long history" (seed: u32) {
 
     if rng.below(200) == 0 {
       monitor.acknowledge_replacement()
-      model = Model { settings: model.settings, requests: model.requests }
+      model = Model {
+        settings: model.settings,
+        requests: model.requests,
+        had_baseline: model.had_baseline,
+      }
     } else if rng.below(cleaning_odds) == 0 {
       monitor.acknowledge_cleaning()
       model.clean()
@@ -254,6 +269,7 @@ test "the monitor agrees with a plain version over a long history" (seed: u32) {
       else => false
     }
 
+    expect monitor.is_baseline_overdue() == model.is_baseline_overdue()
     expect_same_wear(monitor, model)
   }
 }

@@ -1,6 +1,6 @@
 // A monitor that can't learn a baseline raises no request, so it has to say so.
 
-import skidflow { AlarmSettings, Monitor, Sample }
+import skidflow { AlarmSettings, Monitor, Sample, Settings }
 import ../fixtures { bounded, running, wearing_alarms }
 import ./steps { learn, overdue, reports }
 
@@ -44,4 +44,11 @@ test "a stuck acknowledgement leaves the baseline overdue" {
   expect seen == "...O"
   monitor.acknowledge_replacement()
   expect monitor.is_baseline_overdue()
+}
+
+test "the largest counts never make it overdue" {
+  most = Int.max_value()
+  (baseline_samples, sustained_samples) = each((most, 1), (2, most), (most, most))
+  var monitor = Monitor.new(Settings { ..bounded, baseline_samples, sustained_samples })
+  expect overdue(edit monitor, [9.0; 5]) == "....."
 }

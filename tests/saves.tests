@@ -2,8 +2,8 @@
 
 import codec
 import skidflow { AlarmSettings, Monitor, Report }
-import ../fixtures { brackish, gauged, running, wearing_alarms }
-import ./steps { after_baselines, clean_to, learn, outcomes, reports }
+import ../fixtures { bounded, brackish, gauged, running, wearing_alarms }
+import ./steps { after_baselines, clean_to, learn, outcomes, overdue, reports }
 
 fn after(flows: [F64]) -> Monitor {
   var monitor = Monitor.new(brackish)
@@ -295,4 +295,34 @@ fn adjusted_monitor() -> Monitor {
 
 test "the first saves that had adjustments are still restored" {
   expect restored(first_with_adjustments).save() == adjusted_monitor().save()
+}
+
+// The release before the greatests wrote this, with the wearing settings. It had learned 40, been
+// cleaned, and seen 50 flows of 9.
+const ruined = "534b4632d3000000000000008800001d05431e7e43ba75819c22c417f703e2cdccccccccccec3f0085"
+  + "8f2bf330f035a857148800e20000000000000000021fffffffffffffff7f183083f63b8ab7d1c802e2000000000000"
+  + "0000008498480f752d8525a6e20000000000001440e2000000000000f03fe20000000000000040e200000000000024"
+  + "40875922da2307645e672593099ccbb1e20000000000004440e2000000000000444000e2666666666666ee3fe29a99"
+  + "99999999e93f0068e0e0e0e0e0e0e0e0e20000000000002440dec2eb86"
+
+test "a save from before the greatests has none, and is overdue by a count from the restore" {
+  var monitor = restored(ruined)
+  expect monitor.original_flow() == 40.0
+  expect overdue(edit monitor, [9.0; 4]) == "...O"
+  expect monitor.observe(running(65535.0)) == :learning(65535.0)
+}
+
+test "nor does any earlier save limit a reading, or start out overdue" {
+  var monitor = restored(each(older, learned_40, half_learned, worn, first_with_adjustments))
+  expect not monitor.is_baseline_overdue()
+  expect monitor.observe(gauged(14.0, 12.0, -9999.0, 65535.0)) is not :rejected(_)
+}
+
+test "a restored monitor has its greatests, and its count toward being overdue" {
+  var monitor = Monitor.new(bounded)
+  expect overdue(edit monitor, [9.0; 3]) == "..."
+  monitor = Monitor.restore(monitor.save()) else panic("it doesn't read back")
+  wild = each(running(100.1), gauged(20.1, 12.0, 1.0, 40.0))
+  expect monitor.observe(wild) == :rejected(:beyond_greatest)
+  expect overdue(edit monitor, [9.0]) == "O"
 }

@@ -46,6 +46,8 @@ fn main() {
       :rejected(reason) => Log.line("sample rejected: {reason}")
       :learning(_) | :normal(_) | :low(_) => {}
     }
+
+    if monitor.is_baseline_overdue() { Console.print("check the skid: it has no baseline") }
   }
 
   // After a restart, carry on from the save.
@@ -66,6 +68,7 @@ This prints `clean the membranes: flow is down to 34`. For a simulated skid over
 | `monitor.acknowledge_replacement()` | Does the same for new membranes, and forgets the original flow, the mark and the reports. |
 | `monitor.needs_cleaning` | Is true from a request until the next acknowledgement. |
 | `monitor.baseline_flow()` | Returns the baseline, or none while it's being learned. |
+| `monitor.is_baseline_overdue()` | Is true while there's no baseline, and it has taken too many samples. Tell an operator. |
 | `monitor.original_flow()` | Returns the flow of the membranes when they were new, or none until it's learned or entered. |
 | `monitor.enter_original_flow(flow)` | Replaces the original flow, or fails with `BadOriginal` unless it's finite and above zero. |
 | `monitor.recent_report(age)` | Returns one of the latest `reports_kept` (8) reports, or none. The newest has age 0. wear.stet describes each field of a `Report`. |
@@ -190,6 +193,52 @@ The baseline, the original, the mark and the reports are kept, and so is a reque
 - **The recovery fraction** judges each baseline that's completed from then on. Earlier verdicts stand.
 - **The replacement fraction** changes the advice at once, without waiting for a sample.
 
+## An overdue baseline
+No request is raised without a baseline, and membranes that a cleaning has ruined give the same `:learning` as good ones. So ask after each sample whether the baseline is overdue, and tell an operator.
+
+```stet
+import plant/skidflow { Monitor, Sample, Settings }
+
+fn main() {
+  var monitor = Monitor.new(Settings {
+    reference_pressure: 10.0,
+    baseline_samples: 2,
+    least_baseline_flow: 10.0,
+    trip_fraction: 0.9,
+    sustained_samples: 2,
+    hysteresis_samples: 48,
+  })
+
+  for count in 1..=4 {
+    _ = monitor.observe(Sample {
+      feed_pressure: 12.0,
+      concentrate_pressure: 10.0,
+      permeate_pressure: 1.0,
+      permeate_flow: 9.0,  // This is too little for a baseline.
+      celsius: 25.0,
+    })
+
+    if monitor.is_baseline_overdue() {
+      Console.print("no baseline after {count} samples: check the membranes, valve and panel")
+    }
+  }
+}
+```
+
+This prints:
+
+```text
+no baseline after 4 samples: check the membranes, valve and panel
+```
+
+It's overdue while there's none, once the monitor has accepted `baseline_samples` plus `sustained_samples` samples since it last had one, or since it was new. An acknowledgement doesn't restart that count while there's no baseline, and rejected samples aren't counted. Being overdue changes no outcome, request, report or advice.
+
+## Acknowledging
+**Acknowledge once for each cleaning or replacement,** and not for as long as a panel's button or flag is set. The monitor can't tell whether anyone really cleaned, and only an earlier save undoes a mistake.
+- **A mistaken cleaning** clears any request and makes the fouled flow the baseline, so that fouling passes for normal. It makes a report too, and two of those can bring false advice to replace.
+- **A mistaken replacement** does the same to the request and the baseline. It also erases the reports and any advice, and used membranes pass for new until the original is entered again.
+- **A stuck acknowledgement** leaves the monitor blind. That shows as an overdue baseline only if none is completed between acknowledgements, so it may not show at all with `baseline_samples` at 1.
+
 ## Choosing the two fractions
 Each is 0 unless it's set. You still get reports then, but no cleaning is poor and replacement is never advised.
 - **`recovery_fraction`** says how much of its mark a cleaning has to win back. Set it above the trip fraction, or a cleaning that did nothing can pass. Keep it below 1 by more than baselines scatter, plus what a good cleaning usually leaves behind. With a trip fraction of 0.9, 0.95 is a fair start.
@@ -202,7 +251,7 @@ Each is 0 unless it's set, which lets a stop, a start or a shut valve fool the m
 - **`least_driving_pressure`** rejects the samples of a skid that's stopping or starting. Set it above what the gauges show then, and well below the lowest net driving pressure that the skid produces at. Half of the usual one is a fair start.
 - **`least_baseline_flow`** keeps a shut valve's trickle out of a baseline. It's compared with the measured flow, so set it above any trickle, and well below what clean membranes pass in the coldest water at the lowest pressure. Once there's a baseline, it plays no part.
 
-**A least that's set too high leaves the monitor blind.** It then rejects every sample, or never learns a baseline, and raises no request. So tell an operator if readings keep being left out while the skid runs, which is also how a failed sensor shows, or if `baseline_flow()` stays none.
+**A least that's set too high leaves the monitor blind.** It then rejects every sample, or never learns a baseline, and raises no request. So tell an operator if readings keep being left out while the skid runs, which is also how a failed sensor shows, or if the baseline is overdue.
 
 **A valve that's shut under driving pressure for part of an interval still lowers its mean,** since low flow alone never leaves a reading out. That can spoil a baseline or count as low, so don't add readings while you know that the valve is shut.
 
@@ -220,7 +269,7 @@ Save after each acknowledgement, adjustment or entry of an original, and after e
 
 `save` and `restore` take the place of `bytes.encode` and `bytes.try_decode`, which no longer take a `Monitor`. A controller with a saved record of its own keeps a save's bytes in it.
 
-`restore` reads what every earlier release saved, and any of those can be adjusted. A save from before reports has both fractions at 0 until they're adjusted, and no reports. That save's baseline, or else the next that's completed, counts as the first, and its run is counted from the restore. So its used membranes pass for new until an original is entered. A save from before the checksum has both leasts at 0 too, and one from before the greatests has both of those infinite. To set any of the four, start a new monitor at the next cleaning, and enter the original in it. An earlier release can't read a new save.
+`restore` reads what every earlier release saved, and any of those can be adjusted. A save from before reports has both fractions at 0 until they're adjusted, and no reports. That save's baseline, or else the next that's completed, counts as the first, and its run is counted from the restore. So its used membranes pass for new until an original is entered. A save from before the checksum has both leasts at 0 too, and one from before the greatests has both of those infinite. To set any of the four, start a new monitor at the next cleaning, and enter the original in it. For a save from before the greatests, the count toward an overdue baseline starts at the restore. An earlier release can't read a new save.
 
 A save from before adjustments doesn't hold its low flows, or when its last request was once the window has run out. The monitor assumes whatever can't raise a request too soon. So lowering its trip fraction starts its low run again, and lengthening its window can put off one request, by no more than the samples that were added. It also holds that run only up to the sustained count, so a higher count carries on from there.
 
@@ -252,6 +301,7 @@ These hold for any settings, and over any history of samples, cleanings, replace
 
 **Baselines, reports and advice**
 - There's a baseline as soon as `baseline_samples` accepted samples have had a normalized flow above zero and a measured flow of at least `least_baseline_flow`. It's finite, above zero, and between the least and the greatest of their normalized flows. No sample changes it after that, and an acknowledgement discards it.
+- Once `baseline_samples` plus `sustained_samples` samples have been accepted with no baseline, it's overdue, however often a cleaning or a replacement is acknowledged. It's overdue at no other time.
 - The original is the first baseline that's completed, unless one has been entered. Only entering another or acknowledging a replacement changes it. An entry is refused exactly when it isn't finite and above zero, and then changes nothing.
 - After the first baseline of a set of membranes, each one that's completed makes exactly one report. It has the next number, and the mark and run that are described above.
 - A cleaning is poor exactly when its baseline is below the recovery fraction of its mark, by the fraction in use as that baseline is completed. So one that wins back the whole mark is never poor.
@@ -272,10 +322,10 @@ These hold for any settings, and over any history of samples, cleanings, replace
 **Saves, panics and the heap**
 - A save that this release writes is always restored exactly as it was. It's refused if one byte is changed, if it's cut short, or if bytes are added at its end.
 - No call of a `Monitor` or of either kind of interval panics, and `observe`, `add` and `finish` always end.
-- `observe`, `add` and `finish` never allocate or free. Nor does an acknowledgement, entering an original, an adjustment, or reading the original, a report, the advice or the alarm settings.
+- `observe`, `add` and `finish` never allocate or free. Nor does an acknowledgement, entering an original, an adjustment, or reading the original, a report, the advice or the alarm settings, or asking whether the baseline is overdue.
 
 ## Where the proofs stop
-- **A decline is only caught in accepted samples, once there's a baseline.** So there's no request while the water is above 45 °C. Nor is there one if a cleaning leaves the skid with no flow, or with less than `least_baseline_flow`, since it then learns no baseline.
+- **A decline is only caught in accepted samples, once there's a baseline.** So there's no request while the water is above 45 °C. Nor is there one if a cleaning leaves the skid with no flow, or with less than `least_baseline_flow`, since it then learns no baseline. That baseline becomes overdue, but a monitor that rejects every sample gives no sign except its rejections.
 - **The rules take readings within the greatests on trust.** A wrong one can hide a decline, or spoil a baseline and the original, and so lead to false requests and false advice.
 - **The rules carry across a restart only from the latest save, written by this release.** With any other save, they hold from the restore on, starting from whatever the monitor then holds. Reading an earlier release's save correctly is only tested.
 - Counts, runs and report numbers stop at 2⁶³ − 1.

@@ -46,6 +46,8 @@ fn main() {
         :learning(_) | :normal(_) | :low(_) => {}
         :cleaning_request(flow) => report_request(day, sample.permeate_flow, flow)
       }
+
+      if monitor.is_baseline_overdue() { Console.print("day {day}: the baseline is overdue") }
     }
 
     // The operator cleans on the next weekly visit.

@@ -9,5 +9,6 @@ test "the demo asks for a cleaning about every seven weeks" {
   expect printed.starts_with("day 44: cleaning requested (raw flow 24.6, normalized 37.0)\n")
   cleanings = printed.lines().filter(line => line.ends_with("cleaned"))
   expect cleanings.join(", ") == "day 48: cleaned, day 97: cleaned, day 153: cleaned"
+  expect not printed.contains("overdue")
   expect printed.ends_with("10800 readings were left out while the skid was stopped\n")
 }

@@ -32,6 +32,10 @@ block stet 3 > src/main.stet
 stet build src/main.stet --dev -o example
 test "$(./example)" = "$(block text 2)"
 
+block stet 4 > src/main.stet
+stet build src/main.stet --dev -o example
+test "$(./example)" = "$(block text 3)"
+
 # A controller can't write a save that has no checksum.
 cat > src/main.stet <<'END'
 import bytes

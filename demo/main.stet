@@ -2,7 +2,7 @@
 // raw flow keeps rising and only the normalized flow shows the decline.
 
 import random
-import skidflow { Monitor, Sample, Settings }
+import skidflow { Monitor, Sample, ScreenedInterval, Settings }
 
 // Pressures are in bar and flows in m³/h, and an interval is an hour.
 const settings = Settings {
@@ -30,6 +30,11 @@ fn read_sensors(day: Int, hour: Int, days_of_fouling: Int, edit noise: random.Rn
 }
 
 fn main() {
+  // A fresh interval is started between a cleaning and the next reading.
+  claim before ScreenedInterval.add {
+    after Monitor.acknowledge_cleaning returned _ { Monitor.screened_interval called }
+  }
+
   var monitor = Monitor.new(settings), interval = monitor.screened_interval(), noise = random.new(1)
   var cleaned_on = 0, left_out = 0
   for day in 0..180 {

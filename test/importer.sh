@@ -102,6 +102,14 @@ test "a perfect cleaning isn't called poor" {
 }
 
 expect after_acknowledging([28.0; 50], is_replacement: true).original_flow() == 40.0
+
+test "nothing that was read before an acknowledgement affects the monitor after it" (
+  flows: List<u8>,
+  is_replacement: Bool,
+) {
+  expect after_acknowledging(flows.map(flow => F64(flow)), is_replacement).save()
+    == after_acknowledging([], is_replacement).save()
+}
 END
 stet test --fix
 rm src/main.tests

@@ -37,6 +37,7 @@
 - A sample whose measured flow is below the least for a baseline is accepted, but left out of it. Exactly the least is learned, though an interval's mean of such flows can round to just below it. Once there's a baseline, that setting plays no part.
 - No request is raised while a baseline is being learned, though those samples use up the hysteresis window.
 - A cleaning may be acknowledged without a request. It ends any run of low samples.
+- A controller acknowledges once for each cleaning or replacement, and starts a fresh interval each time. The monitor takes every acknowledgement as real, and every sample as read after the last one.
 - The five alarm settings are the trip fraction, the sustained count, the hysteresis window, and the recovery and replacement fractions. They can be adjusted at any time, and outlast cleanings, replacements and restarts. The others need a new monitor and a new baseline.
 - An adjustment is checked as a new monitor's settings are. If several values are wrong, it's refused for the first in the order above.
 - An adjusted window is measured from the last request. So a shorter one may be over already, and a longer one may start to hold requests back again. Before the first request, no window holds one back.

@@ -54,6 +54,7 @@ fn main() {
   monitor = Monitor.restore(saved) else fail DamagedSave {}
 
   monitor.acknowledge_cleaning()  // Call this once an operator has cleaned them.
+  interval = monitor.screened_interval()  // The open interval's readings are from before that.
   saved = monitor.save()
 }
 ```
@@ -64,7 +65,7 @@ This prints `clean the membranes: flow is down to 34`. For a simulated skid over
 |-|-|
 | `Monitor.new(settings)` | Starts watching clean membranes, or fails with the `BadSetting`. settings.stet describes each field. |
 | `monitor.observe(sample)` | Handles one interval's sample, and returns its `Outcome`. |
-| `monitor.acknowledge_cleaning()` | Clears `needs_cleaning` and starts a fresh baseline. |
+| `monitor.acknowledge_cleaning()` | Clears `needs_cleaning` and starts a fresh baseline. Call it once for each cleaning, and start a fresh interval. |
 | `monitor.acknowledge_replacement()` | Does the same for new membranes, and forgets the original flow, the mark and the reports. |
 | `monitor.needs_cleaning` | Is true from a request until the next acknowledgement. |
 | `monitor.baseline_flow()` | Returns the baseline, or none while it's being learned. |
@@ -119,7 +120,8 @@ fn main() {
 
   if monitor.is_replacement_advised() { Console.print("replace the membranes") }
 
-  monitor.acknowledge_replacement()  // Call this once an operator has replaced them, and save.
+  // Call this once an operator has replaced them. Then start a fresh interval, and save.
+  monitor.acknowledge_replacement()
 }
 ```
 
@@ -234,6 +236,8 @@ no baseline after 4 samples: check the membranes, valve and panel
 It's overdue while there's none, once the monitor has accepted `baseline_samples` plus `sustained_samples` samples since it last had one, or since it was new. An acknowledgement doesn't restart that count while there's no baseline, and rejected samples aren't counted. Being overdue changes no outcome, request, report or advice.
 
 ## Acknowledging
+**Start a fresh interval at each acknowledgement,** of either kind, as the first example does, or with `Interval.new()` for a plain one. Drop any sample that's finished but not yet observed too. A sample doesn't say when it was read, so otherwise fouled readings get into the fresh baseline. A perfect cleaning can then be called poor, and a later decline normal.
+
 **Acknowledge once for each cleaning or replacement,** and not for as long as a panel's button or flag is set. The monitor can't tell whether anyone really cleaned, and only an earlier save undoes a mistake.
 - **A mistaken cleaning** clears any request and makes the fouled flow the baseline, so that fouling passes for normal. It makes a report too, and two of those can bring false advice to replace.
 - **A mistaken replacement** does the same to the request and the baseline. It also erases the reports and any advice, and used membranes pass for new until the original is entered again.
@@ -327,6 +331,7 @@ These hold for any settings, and over any history of samples, cleanings, replace
 ## Where the proofs stop
 - **A decline is only caught in accepted samples, once there's a baseline.** So there's no request while the water is above 45 °C. Nor is there one if a cleaning leaves the skid with no flow, or with less than `least_baseline_flow`, since it then learns no baseline. That baseline becomes overdue, but a monitor that rejects every sample gives no sign except its rejections.
 - **The rules take readings within the greatests on trust.** A wrong one can hide a decline, or spoil a baseline and the original, and so lead to false requests and false advice.
+- **The monitor can't tell when a sample was read, or whether anyone really cleaned.** Acknowledging once and starting a fresh interval are up to the controller.
 - **The rules carry across a restart only from the latest save, written by this release.** With any other save, they hold from the restore on, starting from whatever the monitor then holds. Reading an earlier release's save correctly is only tested.
 - Counts, runs and report numbers stop at 2⁶³ − 1.
 - The no-heap claims are checked for a native build of this package, and of the program in test/importer.sh. To check your own build, put `claim never allocates` and `claim never frees` on your function that calls it. They aren't checked for JavaScript.

@@ -318,7 +318,8 @@ pub fn Monitor.adjust(edit self, chosen: AlarmSettings) fails BadSetting {
   @wear.adjust(chosen.recovery_fraction, chosen.replacement_fraction)
 }
 
-// Starts a fresh baseline, whether or not a cleaning was requested.
+// Starts a fresh baseline, whether or not a cleaning was requested. Call it once for each cleaning,
+// and start a fresh interval too, or the open one's fouled readings get into that baseline.
 pub fn Monitor.acknowledge_cleaning(edit self) {
   claim never allocates
   claim never frees

@@ -59,6 +59,7 @@ fn main() {
     if day % 7 == 6 and monitor.needs_cleaning {
       Console.print("day {day}: cleaned")
       monitor.acknowledge_cleaning()
+      interval = monitor.screened_interval()
       cleaned_on = day
     }
   }

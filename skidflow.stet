@@ -29,6 +29,9 @@ pub type Report = wear.Report
 
 pub const reports_kept = wear.reports_kept
 
+// How many bytes of storage a save needs.
+pub const greatest_save_size = 220
+
 // An original flow was entered that isn't finite and above zero.
 pub type BadOriginal {}
 

@@ -1,7 +1,7 @@
 // A damaged save mustn't be restored, and a sound one must.
 
 import codec
-import skidflow { AlarmSettings, Monitor, Report }
+import skidflow { AlarmSettings, Monitor, Report, greatest_save_size }
 import ../fixtures { bounded, brackish, gauged, running, wearing_alarms }
 import ./steps { after_baselines, clean_to, learn, outcomes, overdue, reports }
 
@@ -324,5 +324,35 @@ test "a restored monitor has its greatests, and its count toward being overdue" 
   monitor = Monitor.restore(monitor.save()) else panic("it doesn't read back")
   wild = each(running(100.1), gauged(20.1, 12.0, 1.0, 40.0))
   expect monitor.observe(wild) == :rejected(:beyond_greatest)
+  expect overdue(edit monitor, [9.0]) == "O"
+}
+
+test "a save still fits its storage after many cleanings, and comes back from it" {
+  var monitor = Monitor.new(bounded)
+  expect monitor.save().size <= greatest_save_size
+  learn(edit monitor, 40.0)
+  for _ in 0..200 {
+    clean_to(edit monitor, [39.0])
+    _ = outcomes(edit monitor, [39.0; 200])
+  }
+
+  most = Int.max_value()
+  monitor.adjust(AlarmSettings {
+    ..wearing_alarms,
+    sustained_samples: most,
+    hysteresis_samples: most,
+  })
+
+  expect monitor.save().size <= greatest_save_size
+
+  monitor.adjust(wearing_alarms)
+  monitor.acknowledge_cleaning()
+  expect overdue(edit monitor, [9.0; 3]) == "..."
+  saved = monitor.save()
+  var storage: [u8; greatest_save_size] = [0; greatest_save_size]
+  for at, byte in saved { storage[at] = byte }
+  expect Monitor.restore(storage) is none
+  monitor = Monitor.restore(storage[..saved.size]) else panic("it doesn't read back")
+  expect monitor.observe(running(100.1)) == :rejected(:beyond_greatest)
   expect overdue(edit monitor, [9.0]) == "O"
 }

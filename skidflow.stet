@@ -350,6 +350,7 @@ pub fn Monitor.acknowledge_replacement(edit self) {
 // a restart doesn't learn a baseline from membranes that are already fouled.
 pub fn Monitor.save(self) -> List<u8> {
   claim never panics
+  claim result.size <= greatest_save_size
 
   envelope.wrap(bytes.encode(self))
 }

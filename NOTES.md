@@ -16,6 +16,7 @@
 10. Once there's an original, only entering another or acknowledging a replacement changes it.
 11. An adjustment never changes the baseline, even one that's partly learned, the original, the mark or a report that's been made. One that's refused, or that gives the values already in use, changes nothing.
 12. A monitor that keeps accepting samples soon has a baseline or says that it's overdue, however often it's acknowledged.
+13. No save is larger than `greatest_save_size`.
 
 ## Other rules
 - The temperature table runs from 0.0 to 45.0 °C and follows the usual curve for polyamide membranes, `exp(k × (1/(273 + T) − 1/298))`, where k is 3020 up to 25 °C and 2640 above.

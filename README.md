@@ -271,6 +271,8 @@ Each is infinite unless it's set, which lets one wild reading, such as a flow of
 ## Saving
 Save after each acknowledgement, adjustment or entry of an original, and after each sample before you act on its outcome. An earlier save has forgotten what came after it, and so could repeat a request within the window. If `restore` returns none, tell an operator, since a new monitor is only right for clean membranes.
 
+**Set aside `greatest_save_size` bytes for a save, which is 667.** A save grows as reports are made, so don't go by the size of the first. **Store its length too,** and give `restore` just that many bytes, since a save with padding is refused. A later release may raise the constant.
+
 `save` and `restore` take the place of `bytes.encode` and `bytes.try_decode`, which no longer take a `Monitor`. A controller with a saved record of its own keeps a save's bytes in it.
 
 `restore` reads what every earlier release saved, and any of those can be adjusted. A save from before reports has both fractions at 0 until they're adjusted, and no reports. That save's baseline, or else the next that's completed, counts as the first, and its run is counted from the restore. So its used membranes pass for new until an original is entered. A save from before the checksum has both leasts at 0 too, and one from before the greatests has both of those infinite. To set any of the four, start a new monitor at the next cleaning, and enter the original in it. For a save from before the greatests, the count toward an overdue baseline starts at the restore. An earlier release can't read a new save.
@@ -345,5 +347,6 @@ Restoring tests a save's size and CRC-32, which catch nearly all wider damage to
 - That pressures which cancel are still rejected after they've been F32s, or been averaged by an `Interval`.
 - That a temperature halfway between two tenths rounds up.
 - Which reason is given for a rejected sample or a refused setting.
+- That no save is larger than `greatest_save_size`. It's tried on generated monitors, and on one with eight reports and every count at its largest, which has exactly that size.
 - That a save is refused if it's lost its start, or has a byte added before its end.
-- That an earlier release's save is restored with its settings, baseline, low run, window and any reports. The same goes for what's assumed about its original, its low flows and its last request, as described under Saving.
+- That an earlier release's save is restored with its settings, baseline, low run, window and any reports, with no greatests, and with no samples counted toward being overdue. The same goes for what's assumed about its original, its low flows and its last request, as described under Saving.

@@ -29,8 +29,8 @@ pub type Report = wear.Report
 
 pub const reports_kept = wear.reports_kept
 
-// How many bytes of storage a save needs.
-pub const greatest_save_size = 220
+// No save has more bytes than this. Store its length too, since one that's padded is refused.
+pub const greatest_save_size = 667
 
 // An original flow was entered that isn't finite and above zero.
 pub type BadOriginal {}
@@ -350,7 +350,7 @@ pub fn Monitor.acknowledge_replacement(edit self) {
 // a restart doesn't learn a baseline from membranes that are already fouled.
 pub fn Monitor.save(self) -> List<u8> {
   claim never panics
-  claim result.size <= greatest_save_size
+  tested claim result.size <= greatest_save_size
 
   envelope.wrap(bytes.encode(self))
 }

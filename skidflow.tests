@@ -1,5 +1,6 @@
 import codec
 import ./fixtures { at_reference, usual }
+import ./wear { Cleaning }
 
 // With the usual settings, this has a baseline of 40, and a flow below 30 is low.
 fn monitor_with_baseline() -> Monitor {
@@ -213,4 +214,69 @@ test "a monitor that the first release saved carries on where it stopped" {
   expect monitor.original_flow() == 40.0
   for _ in 0..5 { expect monitor.observe_flow(20.0) == :low(20.0) }
   expect monitor.observe_flow(20.0) == :cleaning_request(20.0)
+}
+
+// These have the same fields as a monitor's parts, so that a test can give them any counts.
+data OpenBaseline is Bytes { needed: Int, learned: Int, mean: F64 }
+
+data OpenTrip is Bytes {
+  sustained_samples: Int,
+  hysteresis_samples: Int,
+  low_run: Int,
+  highest_low: F64,
+  since_request: Int,
+}
+
+data OpenWear is Bytes {
+  recovery_fraction: F64,
+  replacement_fraction: F64,
+  original: F64?,
+  mark: F64?,
+  is_second_try: Bool,
+  run: Int,
+  cleanings: [Cleaning?; reports_kept],
+}
+
+// This fails if the part has gained a field, which may make a save larger.
+fn as_part<Part: Bytes<bytes.Anywhere> + Owned, Open: Bytes<bytes.Anywhere>>(open: Open) -> Part {
+  written = bytes.encode(open)
+  part = bytes.try_decode<Part>(written) else panic("it isn't valid")
+  expect bytes.encode(part) == written
+  part
+}
+
+// A float or a Bool always takes the same room, and a count takes more as it grows.
+test "a save has exactly the greatest size with every count at its largest and nothing absent" {
+  most = Int.max_value()
+  cleaning = Cleaning { number: most, baseline: 30.0, mark: 40.0, is_poor: true, run: most }
+  largest = Monitor {
+    normalizer: Normalizer.new(usual),
+    least_baseline_flow: 10.0,
+    trip_fraction: 0.9,
+    needs_cleaning: true,
+    baseline: as_part(OpenBaseline { needed: most, learned: most - 1, mean: 40.0 }),
+    trip: as_part(OpenTrip {
+      sustained_samples: most,
+      hysteresis_samples: most,
+      low_run: most,
+      highest_low: 20.0,
+      since_request: most,
+    }),
+    wear: as_part(OpenWear {
+      recovery_fraction: 0.95,
+      replacement_fraction: 0.8,
+      original: 40.0,
+      mark: 40.0,
+      is_second_try: true,
+      run: most,
+      cleanings: [some(cleaning); reports_kept],
+    }),
+    waited: most,
+  }
+
+  expect largest.save().size == greatest_save_size
+}
+
+test "no monitor's save is larger" (monitor: Monitor) {
+  expect monitor.save().size <= greatest_save_size
 }

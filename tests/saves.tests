@@ -318,10 +318,18 @@ test "nor does any earlier save limit a reading, or start out overdue" {
   expect monitor.observe(gauged(14.0, 12.0, -9999.0, 65535.0)) is not :rejected(_)
 }
 
+// This is what the monitor below saved in the first release that had the greatests.
+const first_with_greatests = "534b4632dc000000000000008900001d05431e7e43bc67ba75819c22c417f703e2cd"
+  + "ccccccccccec3f00858f2bf330f035a857148800e20000000000000000021fffffffffffffff7f18300383f63b8ab7"
+  + "d1c802e200000000000000000086f21d98480f752d8525a6aac0e20000000000003440e20000000000001440e20000"
+  + "00000000f03fe20000000000000040e20000000000002440e20000000000005940875922da2307645e672593099ccb"
+  + "b1e0e000e2666666666666ee3fe29a9999999999e93f0068e0e0e0e0e0e0e0e0e20000000000002440ce7e8300"
+
 test "a restored monitor has its greatests, and its count toward being overdue" {
   var monitor = Monitor.new(bounded)
   expect overdue(edit monitor, [9.0; 3]) == "..."
-  monitor = Monitor.restore(monitor.save()) else panic("it doesn't read back")
+  saved = each(monitor.save(), from_hex(first_with_greatests))
+  monitor = Monitor.restore(saved) else panic("it doesn't read back")
   wild = each(running(100.1), gauged(20.1, 12.0, 1.0, 40.0))
   expect monitor.observe(wild) == :rejected(:beyond_greatest)
   expect overdue(edit monitor, [9.0]) == "O"

@@ -307,7 +307,7 @@ These hold for any settings, and over any history of samples, cleanings, replace
 
 **Baselines, reports and advice**
 - There's a baseline as soon as `baseline_samples` accepted samples have had a normalized flow above zero and a measured flow of at least `least_baseline_flow`. It's finite, above zero, and between the least and the greatest of their normalized flows. No sample changes it after that, and an acknowledgement discards it.
-- Once `baseline_samples` plus `sustained_samples` samples have been accepted with no baseline, it's overdue, however often a cleaning or a replacement is acknowledged. It's overdue at no other time.
+- The baseline is overdue exactly while there's none, and at least `baseline_samples` plus `sustained_samples` samples have been accepted since there last was one, or since the monitor was new. So a monitor that keeps accepting samples soon has a baseline or says that it's overdue, however often it's acknowledged.
 - The original is the first baseline that's completed, unless one has been entered. Only entering another or acknowledging a replacement changes it. An entry is refused exactly when it isn't finite and above zero, and then changes nothing.
 - After the first baseline of a set of membranes, each one that's completed makes exactly one report. It has the next number, and the mark and run that are described above.
 - A cleaning is poor exactly when its baseline is below the recovery fraction of its mark, by the fraction in use as that baseline is completed. So one that wins back the whole mark is never poor.
@@ -333,7 +333,7 @@ These hold for any settings, and over any history of samples, cleanings, replace
 ## Where the proofs stop
 - **A decline is only caught in accepted samples, once there's a baseline.** So there's no request while the water is above 45 °C. Nor is there one if a cleaning leaves the skid with no flow, or with less than `least_baseline_flow`, since it then learns no baseline. That baseline becomes overdue, but a monitor that rejects every sample gives no sign except its rejections.
 - **The rules take readings within the greatests on trust.** A wrong one can hide a decline, or spoil a baseline and the original, and so lead to false requests and false advice.
-- **The monitor can't tell when a sample was read, or whether anyone really cleaned.** Acknowledging once and starting a fresh interval are up to the controller.
+- **The monitor can't tell when a sample was read, or whether anyone really cleaned.** Acknowledging once and starting a fresh interval are up to the controller. One that acknowledges as soon as each baseline is complete gets no request, and no overdue baseline either.
 - **The rules carry across a restart only from the latest save, written by this release.** With any other save, they hold from the restore on, starting from whatever the monitor then holds. Reading an earlier release's save correctly is only tested.
 - Counts, runs and report numbers stop at 2⁶³ − 1.
 - The no-heap claims are checked for a native build of this package, and of the program in test/importer.sh. To check your own build, put `claim never allocates` and `claim never frees` on your function that calls it. They aren't checked for JavaScript.

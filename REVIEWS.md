@@ -1,4 +1,5 @@
 # Reviews
+The owner has since decided each gap that the first two reviews list. NOTES.md and README.md give today's rules.
 
 ## 2027-01-07, at 14238d5
 **No bug was found.**

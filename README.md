@@ -141,6 +141,8 @@ A report's mark is the flow that the cleaning should have won back, which is the
 ## Adjusting a running monitor
 The trip fraction, the sustained count, the hysteresis window, the recovery fraction and the replacement fraction can be adjusted at any time. The other settings need a new monitor. **Save after an adjustment,** or a restart will undo it.
 
+**A new monitor has none of the old one's reports or advice,** even once the original is entered. So advice to replace takes two more reports to come back.
+
 ```stet
 import plant/skidflow { AlarmSettings, Monitor, Sample, Settings }
 
@@ -258,6 +260,8 @@ Each is 0 unless it's set, which lets a stop, a start or a shut valve fool the m
 **A least that's set too high leaves the monitor blind.** It then rejects every sample, or never learns a baseline, and raises no request. So tell an operator if readings keep being left out while the skid runs, which is also how a failed sensor shows, or if the baseline is overdue.
 
 **A valve that's shut under driving pressure for part of an interval still lowers its mean,** since low flow alone never leaves a reading out. That can spoil a baseline or count as low, so don't add readings while you know that the valve is shut.
+
+**A screened interval's sample counts in full, even if only one reading was kept.** Only `left_out` shows that, so skip the sample if too few were kept for you to trust it.
 
 ## Choosing the two greatests
 Each is infinite unless it's set, which lets one wild reading, such as a flow of 65535, condemn good membranes or hide fouled ones. A sample is rejected as `:beyond_greatest` if its measured flow, or any of its three pressures, is farther from zero than its greatest. Exactly the greatest is accepted.

@@ -1,5 +1,5 @@
 import codec
-import ./fixtures { at_reference, usual }
+import ./fixtures { at_reference, bounded, running, usual }
 import ./wear { Cleaning }
 
 // With the usual settings, this has a baseline of 40, and a flow below 30 is low.
@@ -31,6 +31,12 @@ test "a flow exactly at the fraction isn't low, and one that's zero or reversed 
   expect monitor.observe_flow(30.0) == :normal(30.0)
   flow = each(29.999_999, 0.0, -0.1)
   expect monitor.observe_flow(flow) == :low(flow)
+}
+
+test "a tie in decimals can round to low" {
+  var monitor = Monitor.new(bounded)
+  for _ in 0..2 { _ = monitor.observe(running(13.0)) }
+  expect monitor.observe(running(11.7)) == :low(11.7)
 }
 
 test "no flow is low even if the fraction of baseline rounds to zero" {
@@ -123,6 +129,15 @@ test "a bad setting is named" {
   expect Monitor.new(Settings { ..usual, least_baseline_flow }) fails :least_baseline_flow
   trip_fraction = each(0.0, 1.001, 90.0, F64.nan())
   expect Monitor.new(Settings { ..usual, trip_fraction }) fails :trip_fraction
+}
+
+test "if several settings are bad, the first is named" {
+  pressure_and_flow = Settings { ..bounded, least_driving_pressure: -1.0, greatest_flow: 0.0 }
+  expect Monitor.new(pressure_and_flow) fails :least_driving_pressure
+  pressure_and_count = Settings { ..bounded, greatest_pressure: 0.0, baseline_samples: 0 }
+  expect Monitor.new(pressure_and_count) fails :greatest_pressure
+  flow_and_fraction = Settings { ..bounded, least_baseline_flow: -1.0, trip_fraction: 0.0 }
+  expect Monitor.new(flow_and_fraction) fails :least_baseline_flow
 }
 
 test "a restart keeps the baseline, the low run and the window" {

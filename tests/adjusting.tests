@@ -79,6 +79,13 @@ test "a bad value is refused by its name, and then none is taken" {
   }
 }
 
+test "if several values are bad, the first is named" {
+  both = AlarmSettings { ..wearing_alarms, trip_fraction: 0.0, sustained_samples: 0 }
+  expect_refused(both, :trip_fraction)
+  others = AlarmSettings { ..wearing_alarms, hysteresis_samples: -1, recovery_fraction: 1.1 }
+  expect_refused(others, :hysteresis_samples)
+}
+
 test "any mix of values is taken or refused just as for a new monitor" {
   chosen = AlarmSettings {
     trip_fraction: each(0.0, 1.0),

@@ -1,8 +1,9 @@
 // Readings that mean nothing mustn't get into an interval's sample.
 
 import random
-import skidflow { Average, Monitor, Sample }
-import ../fixtures { brackish, gauged, running }
+import skidflow { Average, Monitor, Outcome, Sample }
+import ../fixtures { bounded, brackish, gauged, running }
+import ./steps { learn }
 
 const good = running(40.0)
 const stopped = gauged(0.0, 0.0, 0.0, 0.0)
@@ -37,6 +38,17 @@ test "with none kept there's no sample, and the next interval starts afresh" {
   for flow in [40.0, 0.0] { interval.add(running(flow)) }
   expect interval.finish() == Average { sample: running(20.0), left_out: 0 }
   expect interval.finish() == Average { sample: none, left_out: 0 }
+}
+
+test "a sample counts in full, even if only one reading was kept" {
+  var monitor = Monitor.new(bounded), interval = monitor.screened_interval()
+  learn(edit monitor, 40.0)
+  for expected in [Outcome.low(20.0), :cleaning_request(20.0)] {
+    for _ in 0..59 { interval.add(stopped) }
+    interval.add(running(20.0))
+    expect interval.finish() is Average { sample: some(sample), left_out: 59 }
+      and monitor.observe(sample) == expected
+  }
 }
 
 // Each reading has a driving pressure of exactly 5, but their plain mean's rounds to just under it.

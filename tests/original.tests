@@ -35,6 +35,15 @@ test "an entry that isn't finite and above zero is refused, and changes nothing"
   expect monitor.save() == before
 }
 
+test "the tiniest original makes a share infinite, and brings no advice" {
+  var monitor = after_baselines([40.0, 39.0])
+  monitor.enter_original_flow(5e-324)
+  expect monitor.recent_report(0) is some(report)
+    and (report.number, report.share) == (1, F64.infinity())
+
+  expect not monitor.is_replacement_advised()
+}
+
 test "a restart keeps an entered original" {
   var monitor = Monitor.new(wearing)
   monitor.enter_original_flow(50.0)

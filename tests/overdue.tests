@@ -46,6 +46,28 @@ test "a stuck acknowledgement leaves the baseline overdue" {
   expect monitor.is_baseline_overdue()
 }
 
+test "it goes unnoticed while each baseline is completed" {
+  var monitor = Monitor.new(Settings { ..bounded, baseline_samples: 1 })
+  expect overdue(edit monitor, [40.0]) == "."
+  for _ in 0..4 {
+    monitor.acknowledge_cleaning()
+    expect overdue(edit monitor, [20.0]) == "." and not monitor.needs_cleaning
+  }
+
+  expect reports(monitor).map(report => (report.number, report.mark, report.is_poor))
+    == [(4, 20.0, false), (3, 20.0, false), (2, 40.0, true), (1, 40.0, true)]
+
+  expect monitor.is_replacement_advised()
+}
+
+test "a lower sustained count makes it overdue at once, and a restart keeps it so" {
+  var monitor = Monitor.new(Settings { ..bounded, sustained_samples: 5 })
+  expect overdue(edit monitor, [9.0; 4]) == "...."
+  monitor.adjust(AlarmSettings { ..monitor.alarm_settings(), sustained_samples: 2 })
+  expect monitor.is_baseline_overdue()
+  expect Monitor.restore(monitor.save()) is some(again) and again.is_baseline_overdue()
+}
+
 test "the largest counts never make it overdue" {
   most = Int.max_value()
   (baseline_samples, sustained_samples) = each((most, 1), (2, most), (most, most))

@@ -364,3 +364,13 @@ test "a save still fits its storage after many cleanings, and comes back from it
   expect monitor.observe(running(100.1)) == :rejected(:beyond_greatest)
   expect overdue(edit monitor, [9.0]) == "O"
 }
+
+test "today's saves have a known size and checksum" {
+  var monitor = Monitor.new(bounded)
+  expect monitor.save().size == 220
+  learn(edit monitor, 40.0)
+  clean_to(edit monitor, [30.0])
+  expect outcomes(edit monitor, [20.0, 20.0]) == "L!"
+  saved = monitor.save()
+  expect saved.size == 259 and saved.last_items(4) == [114, 57, 104, 131]
+}

@@ -1,7 +1,7 @@
 // One wild reading mustn't condemn good membranes, or hide fouled ones.
 
 import random
-import skidflow { Monitor, Outcome, Sample, Settings }
+import skidflow { Interval, Monitor, Outcome, Sample, Settings }
 import ../fixtures { bounded, gauged, running, wearing }
 import ./steps { learn }
 
@@ -29,6 +29,26 @@ test "with neither greatest set, it gets in" {
   var monitor = Monitor.new(wearing)
   for other in [spike, good] { expect interval_with(edit monitor, good, other).1 == 0 }
   expect monitor.baseline_flow() is some(baseline) and baseline.to_fixed(1) == "585.8"
+}
+
+test "a plain interval averages it into a sample that's accepted" {
+  var monitor = Monitor.new(bounded), plain = Interval.new()
+  for _ in 0..59 { plain.add(good) }
+  plain.add(running(1240.0))
+  expect plain.finish() is some(sample)
+    and sample == running(60.0)
+    and monitor.observe(sample) == :learning(60.0)
+
+  expect interval_with(edit monitor, good, running(1240.0)) == (:learning(40.0), 1)
+}
+
+test "it's the measured flow that has a greatest, and not the normalized one" {
+  var monitor = Monitor.new(bounded)
+  expect monitor.observe(gauged(9.0, 7.0, 1.0, 90.0)) == :learning(180.0)
+  strong = gauged(20.0, 20.0, -2.0, 101.0)
+  expect monitor.observe(strong) == :rejected(:beyond_greatest)
+  var unlimited = Monitor.new(wearing)
+  expect unlimited.observe(strong) == :learning(50.5)
 }
 
 test "wild pressures raise no request" {

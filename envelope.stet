@@ -3,9 +3,10 @@
 
 import crc
 
-// Earlier releases saved bare contents, which always start with these bytes. The marker differs in
-// each of them, so that damage doesn't turn a save into one that has no checksum to test.
-const older_start: [u8; 4] = [0x85, 0x1d, 0x05, 0x43]
+// A save in the first format (formats.stet) is bare contents, which always start with these bytes.
+// The marker differs in each of them, so that damage doesn't turn a save into one that has no
+// checksum to test.
+const first_format_start: [u8; 4] = [0x85, 0x1d, 0x05, 0x43]
 const marker: [u8; 4] = ['S', 'K', 'F', '2']
 
 const header_size = marker.size + 8
@@ -22,9 +23,9 @@ pub fn wrap(contents: [u8]) -> List<u8> {
   saved
 }
 
-// Returns none if the save is damaged. An older one has no checksum, and is its own contents.
+// Returns none if the save is damaged. One in the first format is its own contents.
 pub fn unwrap(saved: [u8]) -> [u8]? {
-  if saved.starts_with(older_start) { return saved }
+  if saved.starts_with(first_format_start) { return saved }
   if not is_intact(saved) { return none }
   saved[header_size..saved.size - checksum_size]
 }
@@ -44,7 +45,7 @@ pub proof fn a_changed_byte_shows(saved: [u8], at: Int, byte: u8) {
   damaged = saved.with_item_at(at, byte)
   end = saved.size - checksum_size
 
-  // The marker keeps it from passing for an older save, and the CRC from passing for a new one.
-  prove not damaged.starts_with(older_start)
+  // The marker keeps it from passing for the first format, and the CRC from passing for any other.
+  prove not damaged.starts_with(first_format_start)
   if at < end { crc.crc32_shows_change(0, saved[..end], at, byte) }
 }

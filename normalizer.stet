@@ -19,8 +19,10 @@ pub type Normalizer {
   pub readonly reference_factor: temperature.Factor,
   pub readonly osmotic_pressure: F64,
 
-  // Older saves don't have these.
+  // The default is for saves from before the checksum format (formats.stet).
   pub readonly least_driving_pressure: F64 = 0.0,
+
+  // These defaults are for saves from before the greatests format.
   pub readonly greatest_flow: F64 = F64.infinity(),
   pub readonly greatest_pressure: F64 = F64.infinity(),
 }

@@ -14,8 +14,10 @@ import ./normalizer { Normalizer }
 import ./sample
 import ./screened
 import ./settings
-import ./trip { Trip, TripV1 }
+import ./trip { Trip }
 import ./wear { Count, Flow, Wear, one_more }
+
+part formats
 
 pub type Sample = sample.Sample
 pub type Interval = sample.Interval
@@ -58,7 +60,8 @@ pub type Monitor {
   internal readonly wear: Wear,
 
   // How many samples have been accepted since there was last a baseline. Only completing one starts
-  // this again, so that acknowledgements can't keep it low. Older saves don't have it.
+  // this again, so that acknowledgements can't keep it low. The default is for saves from before
+  // the greatests format.
   internal readonly waited: Count = 0,
 
   // True from a cleaning request until the next acknowledgement.
@@ -67,79 +70,6 @@ pub type Monitor {
   // No baseline is complete without having been taken in.
   claim if @baseline.flow() is not none { @wear.mark is not none }
   claim if @baseline.flow() is not none { @waited == 0 }
-
-// This isn't pub, so that nothing but `save` writes a monitor, and every save has a checksum.
-Monitor is Bytes {
-  is_saved = true
-  version = 3
-
-  fn upgrade(take old: MonitorV2) -> Monitor {
-    // Unless a request stands, there's been none since the baseline was started.
-    compared = if old.baseline.flow() is none { 0 } else { old.wear.run }
-    quiet_samples = if old.needs_cleaning {
-      0
-    } else {
-      old.baseline.learned.saturating_add(compared)
-    }
-
-    limit = old.trip_fraction * old.baseline.mean
-
-    Monitor {
-      normalizer: old.normalizer,
-      baseline: old.baseline,
-      least_baseline_flow: old.least_baseline_flow,
-      trip_fraction: old.trip_fraction,
-      trip: old.trip.upgraded(limit, quiet_samples),
-      wear: old.wear,
-      needs_cleaning: old.needs_cleaning,
-    }
-  }
-}
-
-// A monitor as the release before adjustments saved it.
-type MonitorV2 {
-  normalizer: Normalizer,
-  baseline: Baseline,
-  least_baseline_flow: F64,
-  trip_fraction: F64,
-  trip: TripV1,
-  wear: Wear,
-  needs_cleaning: Bool,
-} where 0.0 <= least_baseline_flow < F64.infinity(), 0.0 < trip_fraction <= 1.0
-  claim if @baseline.flow() is not none { @wear.mark is not none }
-
-MonitorV2 is Bytes {
-  is_saved = true
-  version = 2
-
-  // An earlier release only knew its latest baseline, so that has to count as the first.
-  fn upgrade(take old: MonitorV1) -> MonitorV2 {
-    var membranes = Wear.new(recovery_fraction: 0.0, replacement_fraction: 0.0)
-    if old.baseline.flow() is some(first) { membranes.add_baseline(first) }
-
-    MonitorV2 {
-      normalizer: old.normalizer,
-      baseline: old.baseline,
-      least_baseline_flow: old.least_baseline_flow,
-      trip_fraction: old.trip_fraction,
-      trip: old.trip,
-      wear: membranes,
-      needs_cleaning: old.needs_cleaning,
-    }
-  }
-}
-
-// A monitor as the releases before reports saved it.
-type MonitorV1 {
-  normalizer: Normalizer,
-  baseline: Baseline,
-  least_baseline_flow: F64 = 0.0,  // Saves from before the checksum don't have it.
-  trip_fraction: F64,
-  trip: TripV1,
-  needs_cleaning: Bool,
-} where 0.0 <= least_baseline_flow < F64.infinity(), 0.0 < trip_fraction <= 1.0
-
-MonitorV1 is Bytes
 
 // The membranes are taken to be clean, so the first samples become the baseline.
 pub fn Monitor.new(chosen: Settings) -> Monitor fails BadSetting {
@@ -355,8 +285,8 @@ pub fn Monitor.save(self) -> List<u8> {
   envelope.wrap(bytes.encode(self))
 }
 
-// Returns the monitor that was saved, or none if the bytes are damaged. It also reads what earlier
-// releases saved, with or without a checksum.
+// Returns the monitor that was saved, or none if the bytes are damaged. It reads every format that
+// formats.stet lists.
 pub fn Monitor.restore(saved: [u8]) -> Monitor? {
   claim never panics
 

@@ -33,6 +33,15 @@ pub fn Trip.new(sustained_samples: Int, hysteresis_samples: Int) -> Trip {
   }
 }
 
+// Carries on from what an earlier format of save remembered.
+pub fn Trip.resume(edit self, low_run: Count, highest_low: F64, since_request: Count) {
+  require 0.0 <= highest_low < F64.infinity()
+
+  @low_run = low_run
+  @highest_low = highest_low
+  @since_request = since_request
+}
+
 pub fn Trip.adjust(edit self, sustained_samples: Int, hysteresis_samples: Int) {
   require sustained_samples >= 1, hysteresis_samples >= 0
 
@@ -64,31 +73,4 @@ pub fn Trip.count(edit self, low_flow: F64?) -> Bool {
 pub fn Trip.forget_low_run(edit self) {
   @low_run = 0
   @highest_low = 0.0
-}
-
-// A trip as the releases before adjustments saved it.
-pub data TripV1 { sustained_samples: Int, hysteresis_samples: Int, low_run: Int, window_left: Int }
-  where sustained_samples >= 1,
-    0 <= low_run <= sustained_samples,
-    0 <= window_left <= hysteresis_samples
-
-pub TripV1 is Bytes
-
-// Where the save doesn't say, this assumes what can't raise a request too soon: that its low flows
-// were only just below `limit`, and its last request was as recent as it could have been. There was
-// none in the last `quiet_samples`.
-pub fn TripV1.upgraded(self, limit: F64, quiet_samples: Count) -> Trip {
-  proved require 0.0 <= limit < F64.infinity()
-
-  Trip {
-    sustained_samples: @sustained_samples,
-    hysteresis_samples: @hysteresis_samples,
-    low_run: @low_run,
-    highest_low: if @low_run > 0 { limit.nextafter(0.0) } else { 0.0 },
-    since_request: if @window_left > 0 {
-      @hysteresis_samples - @window_left
-    } else {
-      max(@hysteresis_samples, quiet_samples)
-    },
-  }
 }

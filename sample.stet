@@ -1,5 +1,7 @@
 // A skid's readings, and their average over an interval.
 
+import ./count { Count, one_more }
+
 // The three pressures share one unit, such as bar or psi, and the flow may be in any.
 pub data Sample {
   feed_pressure: F64,
@@ -29,7 +31,7 @@ const zero = Sample {
 
 // Averages readings into one sample, for a controller that reads its sensors several times in an
 // interval.
-pub type Interval { sum: Sample, internal readonly count: Int } where count >= 0
+pub type Interval { sum: Sample, internal readonly count: Count }
 
 pub fn Interval.new() -> Interval {
   claim never panics
@@ -55,9 +57,8 @@ pub fn Interval.add(edit self, reading: Sample) {
 
   @sum += reading
 
-  // The count stops rather than overflow. By then, one more is far too little to change it as an
-  // F64.
-  if @count < Int.max_value() { @count += 1 }
+  // By the time that the count stops, one more is far too little to change it as an F64.
+  @count = one_more(@count)
 }
 
 // Returns the mean of each field, or none if there were no readings, and starts the next interval.

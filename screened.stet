@@ -1,5 +1,6 @@
 // Averages only those of an interval's readings that a monitor would accept as samples.
 
+import ./count { Count, one_more }
 import ./normalizer { Normalizer }
 import ./sample { Interval, Sample }
 
@@ -13,8 +14,8 @@ pub type ScreenedInterval {
   internal readonly normalizer: Normalizer,
   internal readonly kept: Interval,
   internal readonly latest_kept: Sample?,
-  internal readonly left_out: Int,
-} where left_out >= 0
+  internal readonly left_out: Count,
+}
   claim if @latest_kept is some(reading) {
     not (@normalizer.net_pressure(reading) < @normalizer.least_driving_pressure)
       and @normalizer.is_within_greatests(reading)
@@ -31,8 +32,7 @@ pub fn ScreenedInterval.add(edit self, reading: Sample) {
   claim terminates
 
   _ = @normalizer.flow(reading) catch _ {
-    // Like an Interval's count, this stops rather than overflow.
-    if @left_out < Int.max_value() { @left_out += 1 }
+    @left_out = one_more(@left_out)
     return
   }
 

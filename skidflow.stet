@@ -9,13 +9,14 @@ must not panic
 
 import bytes { Bytes }
 import ./baseline { Baseline }
+import ./count { Count, one_more }
 import ./envelope
 import ./normalizer { Normalizer }
 import ./sample
 import ./screened
 import ./settings
 import ./trip { Trip }
-import ./wear { Count, Flow, Wear, one_more }
+import ./wear { Flow, Wear }
 
 part formats
 

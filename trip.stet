@@ -1,7 +1,7 @@
 // Decides when a run of low samples raises a cleaning request. It only sees accepted samples.
 
 import bytes { Bytes }
-import ./wear { Count, one_more }
+import ./count { Count, one_more }
 
 // What it remembers of the samples doesn't depend on its settings, so those can change at any time.
 pub type Trip {

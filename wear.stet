@@ -1,13 +1,13 @@
 // Remembers what one set of membranes has passed, and judges each of their cleanings.
 
 import bytes { Bytes }
+import ./count { Count, one_more }
 
 pub const reports_kept = 8
 
 // A normalized flow that others can be measured against.
 pub type Flow = F64 where 0.0 < it < F64.infinity()
 pub type Fraction = F64 where 0.0 <= it <= 1.0
-pub type Count = Int where it >= 0
 
 // How well a cleaning worked. Its flows are normalized.
 pub data Report {
@@ -111,9 +111,4 @@ fn with_newest(earlier: [Cleaning?; reports_kept], newest: Cleaning) -> [Cleanin
   var cleanings = [some(newest); reports_kept]
   for age in 1..reports_kept { cleanings[age] = earlier[age - 1] }
   cleanings
-}
-
-// Like an Interval's count, these stop rather than overflow.
-pub fn one_more(count: Count) -> Count {
-  if count < Int.max_value() { count + 1 } else { count }
 }

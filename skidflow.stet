@@ -165,38 +165,44 @@ pub fn Monitor.observe(edit self, reading: Sample) -> Outcome {
 
   flow = @normalizer.flow(reading) catch reason { return :rejected(reason) }
   clean_flow = @baseline_flow() else {
-    // A shut valve can still pass a trickle, which would drag the baseline down and hide fouling.
-    if reading.permeate_flow >= @least_baseline_flow { @baseline.learn(flow) }
-    if @baseline.flow() is some(completed) {
-      @wear.add_baseline(completed)
-      @waited = 0
-    } else {
-      @waited = one_more(@waited)
-    }
-
-    _ = @trip.count(none)  // The hysteresis window runs on while a baseline is learned.
+    @learn(flow, measured_flow: reading.permeate_flow)
     return :learning(flow)
   }
 
-  @wear.count_sample()
-
-  limit = @trip_fraction * clean_flow
-  if not is_below(flow, limit) {
-    _ = @trip.count(none)
-    return :normal(flow)
-  }
-
-  // The trip fraction may have been lowered since the last sample. Flows that it now allows mustn't
-  // help to raise a request.
-  if not is_below(@trip.highest_low, limit) { @trip.forget_low_run() }
-
-  if not @trip.count(flow) { return :low(flow) }
-  @needs_cleaning = true
-  :cleaning_request(flow)
+  @judge(flow, clean_flow)
 }
 
-// A tiny fraction of a tiny baseline rounds to zero, and no flow at all still has to be low.
-fn is_below(flow: F64, limit: F64) -> Bool { flow < limit or flow <= 0.0 }
+// Takes in an accepted sample while there's no baseline. This and `judge` are inline because a call
+// adds about a third to a sample's instructions.
+inline fn Monitor.learn(edit self, flow: F64, measured_flow: F64) {
+  proved require @baseline.flow() is none, flow.is_finite()
+
+  @trip.count_not_low()
+
+  // A shut valve can still pass a trickle, which would drag the baseline down and hide fouling.
+  if measured_flow >= @least_baseline_flow { @baseline.learn(flow) }
+  if @baseline.flow() is some(completed) {
+    @wear.add_baseline(completed)
+    @waited = 0
+  } else {
+    @waited = one_more(@waited)
+  }
+}
+
+// Compares an accepted sample with the baseline, which is `clean_flow`.
+inline fn Monitor.judge(edit self, flow: F64, clean_flow: F64) -> Outcome {
+  proved require @baseline.flow() is not none, flow.is_finite()
+
+  @wear.count_sample()
+  match @trip.judge(flow, limit: @trip_fraction * clean_flow) {
+    :normal => :normal(flow)
+    :low => :low(flow)
+    :request => {
+      @needs_cleaning = true
+      :cleaning_request(flow)
+    }
+  }
+}
 
 // Returns an empty interval that averages only the readings that this monitor would accept. It goes
 // only by settings that can't be adjusted, so it can be kept for as long as the monitor is.
@@ -310,7 +316,8 @@ pub fn Monitor.is_baseline_overdue(self) -> Bool {
   claim never panics
   claim if result { @baseline_flow() is none }
 
-  // The sum of the two settings could overflow.
+  // This needn't look at the baseline, since `waited` is 0 while there is one, as Monitor claims.
+  // It subtracts because the sum of the two settings could overflow.
   @waited - @baseline.needed >= @trip.sustained_samples
 }
 

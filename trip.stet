@@ -1,7 +1,10 @@
-// Decides when a run of low samples raises a cleaning request. It only sees accepted samples.
+// Decides which samples are low, and when a run of them raises a cleaning request. It only sees
+// accepted samples.
 
 import bytes { Bytes }
 import ./count { Count, one_more }
+
+pub type Verdict = normal | low | request
 
 // What it remembers of the samples doesn't depend on its settings, so those can change at any time.
 pub type Trip {
@@ -49,24 +52,39 @@ pub fn Trip.adjust(edit self, sustained_samples: Int, hysteresis_samples: Int) {
   @hysteresis_samples = hysteresis_samples
 }
 
-// Counts a sample, given its flow if it's low, and returns whether it raises a request.
-pub fn Trip.count(edit self, low_flow: F64?) -> Bool {
-  proved require if low_flow is some(flow) { flow.is_finite() }
-  claim result
-    == (low_flow is not none
-      and old @low_run + 1 >= @sustained_samples
+// Compares a sample's flow with the limit that's now in use, and counts it.
+pub fn Trip.judge(edit self, flow: F64, limit: F64) -> Verdict {
+  proved require flow.is_finite()
+  spec earlier_run = if is_low(old @highest_low, limit) { old @low_run } else { 0 }
+
+  claim (result is :request)
+    == (is_low(flow, limit)
+      and earlier_run + 1 >= @sustained_samples
       and old @since_request >= @hysteresis_samples)
 
-  if low_flow is some(flow) {
-    @low_run = one_more(@low_run)
-    @highest_low = if flow > @highest_low { flow } else { @highest_low }
-  } else {
-    @forget_low_run()
+  if not is_low(flow, limit) {
+    @count_not_low()
+    return :normal
   }
 
+  // The limit may have been lowered since the last sample. Flows that it now allows mustn't help to
+  // raise a request.
+  if not is_low(@highest_low, limit) { @forget_low_run() }
+
+  @low_run = one_more(@low_run)
+  @highest_low = if flow > @highest_low { flow } else { @highest_low }
   is_due = @low_run >= @sustained_samples and @since_request >= @hysteresis_samples
   @since_request = if is_due { 0 } else { one_more(@since_request) }
-  is_due
+  if is_due { :request } else { :low }
+}
+
+// A tiny fraction of a tiny baseline rounds to zero, and no flow at all still has to be low.
+fn is_low(flow: F64, limit: F64) -> Bool { flow < limit or flow <= 0.0 }
+
+// Counts a sample that's normal, or has no baseline to be compared with. It uses up the window.
+pub fn Trip.count_not_low(edit self) {
+  @forget_low_run()
+  @since_request = one_more(@since_request)
 }
 
 // The window keeps running, so that a cleaning can't bring two requests closer together.

@@ -3,9 +3,17 @@
 fn play(sustained: Int, window: Int, script: Str) -> Text {
   var trip = Trip.new(sustained, window), out = ""
   for step in script.chars {
-    if step == 'C' { trip.forget_low_run() }
-    low_flow = if step == 'L' { some(30.0) } else { none }
-    out.push_char(if step != 'C' and trip.count(low_flow) { '!' } else { step })
+    if step == 'C' {
+      trip.forget_low_run()
+      out.push('C')
+      continue
+    }
+
+    out.push(match trip.judge(if step == 'L' { 30.0 } else { 40.0 }, limit: 36.0) {
+      :normal => '.'
+      :low => 'L'
+      :request => '!'
+    })
   }
 
   out

@@ -58,30 +58,35 @@ pub fn ScreenedInterval.finish(edit self) -> Average {
 
   var ended = replace(edit self, ScreenedInterval.new(@normalizer))
   left_out = ended.left_out
-  (some(plain), some(latest)) = (ended.kept.finish(), ended.latest_kept)
+  (some(mean), some(latest)) = (ended.kept.finish(), ended.latest_kept)
     else return Average { sample: none, left_out }
 
-  mean = Sample {
-    feed_pressure: held_within(plain.feed_pressure, @normalizer.greatest_pressure),
-    concentrate_pressure: held_within(plain.concentrate_pressure, @normalizer.greatest_pressure),
-    permeate_pressure: held_within(plain.permeate_pressure, @normalizer.greatest_pressure),
-    permeate_flow: held_within(plain.permeate_flow, @normalizer.greatest_flow),
-    celsius: plain.celsius,
-  }
+  // Rounding can take a mean past a limit that all of its readings kept to.
+  Average { sample: @with_least_pressure(@within_greatests(mean), latest), left_out }
+}
 
-  // If the readings are all at the least driving pressure, their mean can round to just below it,
-  // and the monitor would never see this skid. Any one of them then has the right pressure.
-  sample = if @normalizer.driving_pressure(mean) < @normalizer.least_driving_pressure {
-    Sample { ..latest, permeate_flow: mean.permeate_flow, celsius: mean.celsius }
+// If the readings are all at a greatest, their mean can round to just beyond it.
+fn ScreenedInterval.within_greatests(self, mean: Sample) -> Sample {
+  Sample {
+    feed_pressure: held_within(mean.feed_pressure, @normalizer.greatest_pressure),
+    concentrate_pressure: held_within(mean.concentrate_pressure, @normalizer.greatest_pressure),
+    permeate_pressure: held_within(mean.permeate_pressure, @normalizer.greatest_pressure),
+    permeate_flow: held_within(mean.permeate_flow, @normalizer.greatest_flow),
+    celsius: mean.celsius,
+  }
+}
+
+// A mean whose sum overflowed says nothing of its readings, so it's left for the monitor to reject.
+fn held_within(mean: F64, greatest: F64) -> F64 {
+  if mean.is_finite() { mean.clamp(-greatest, greatest) } else { mean }
+}
+
+// If the readings are all at the least driving pressure, their mean can round to just below it, and
+// the monitor would never see this skid. Any one of them then has the right pressures.
+fn ScreenedInterval.with_least_pressure(self, mean: Sample, reading: Sample) -> Sample {
+  if @normalizer.driving_pressure(mean) < @normalizer.least_driving_pressure {
+    Sample { ..reading, permeate_flow: mean.permeate_flow, celsius: mean.celsius }
   } else {
     mean
   }
-
-  Average { sample, left_out }
-}
-
-// If the readings are all at a greatest, their mean can round to just beyond it. One whose sum
-// overflowed says nothing of them, so it's left for the monitor to reject.
-fn held_within(mean: F64, greatest: F64) -> F64 {
-  if mean.is_finite() { mean.clamp(-greatest, greatest) } else { mean }
 }

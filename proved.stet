@@ -31,6 +31,14 @@ fn apply(edit monitor: Monitor, event: Event) -> Outcome? fails NotRestored {
   none
 }
 
+// Returns none unless the event was a sample, and that was accepted.
+fn accepted_flow(outcome: Outcome?) -> F64? {
+  match try outcome {
+    :rejected(_) => none
+    :learning(flow) | :normal(flow) | :low(flow) | :cleaning_request(flow) => flow
+  }
+}
+
 // A saved monitor always reads back, and is just as it was.
 pub fn restored(monitor: Monitor) -> Monitor? {
   claim result is some(again) and identical(again, monitor)
@@ -121,12 +129,8 @@ pub fn requests_follow_sustained_declines(start: Monitor, events: [Event]) -> Bo
     }
 
     (baseline, in_use) = (monitor.baseline_flow(), monitor.alarm_settings())
-    outcome = apply(edit monitor, event) else continue
-    flow = match outcome {
-      :rejected(_) => continue
-      :learning(flow) | :normal(flow) | :low(flow) | :cleaning_request(flow) => flow
-    }
-
+    outcome = apply(edit monitor, event)
+    flow = accepted_flow(outcome) else continue
     is_low = baseline is some(clean) and (flow < in_use.trip_fraction * clean or flow <= 0.0)
     is_run_low =
       baseline is some(clean) and (highest < in_use.trip_fraction * clean or highest <= 0.0)
@@ -141,7 +145,7 @@ pub fn requests_follow_sustained_declines(start: Monitor, events: [Event]) -> Bo
     }
 
     is_due = low_run >= in_use.sustained_samples and since_request >= in_use.hysteresis_samples
-    if is_due != (outcome is :cleaning_request(_)) { return false }
+    if is_due != (outcome is some(:cleaning_request(_))) { return false }
     since_request = if is_due { 0 } else { since_request + 1 }
   }
 
@@ -209,11 +213,7 @@ pub fn lasting_declines_are_never_missed(start: Monitor, events: [Event]) -> Boo
       or after.sustained_samples != sustained
       or after.hysteresis_samples != window
     if is_retuned or event is :cleaning | :replacement { low_run = 0 }
-    flow = match outcome else continue {
-      :rejected(_) => continue
-      :learning(flow) | :normal(flow) | :low(flow) | :cleaning_request(flow) => flow
-    }
-
+    flow = accepted_flow(outcome) else continue
     is_dry = event is :sample(sample) and sample.permeate_flow <= 0.0
     is_low = baseline is some(clean) and (flow < in_use.trip_fraction * clean or is_dry)
     low_run = if is_low { low_run + 1 } else { 0 }
@@ -251,11 +251,7 @@ pub fn adjustments_never_hide_a_decline(
 
     if event is :cleaning | :replacement { lasted = 0 }
     (baseline, in_use) = (monitor.baseline_flow(), monitor.alarm_settings())
-    flow = match apply(edit monitor, event) else continue {
-      :rejected(_) => continue
-      :learning(flow) | :normal(flow) | :low(flow) | :cleaning_request(flow) => flow
-    }
-
+    flow = accepted_flow(apply(edit monitor, event)) else continue
     is_in_decline = baseline is some(clean)
       and flow <= ceiling
       and (ceiling < in_use.trip_fraction * clean or ceiling <= 0.0)

@@ -310,27 +310,9 @@ pub fn baseline_is_learned_on_time(start: Monitor, events: [Event]) -> Bool {
   true
 }
 
-// A monitor that keeps accepting samples is never silently without a baseline for long, whatever
-// state it started in, whatever their flows are and however often it's acknowledged.
-pub fn a_missing_baseline_is_soon_noticed(start: Monitor, events: [Event]) -> Bool {
-  claim succeeds and result
-
-  var monitor = start, waited = 0
-  for at, event in events {
-    invariant monitor.baseline.needed == start.baseline.needed
-    invariant 0 <= waited <= min(at, monitor.waited)
-
-    if apply(edit monitor, event) is some(outcome) and outcome is not :rejected(_) { waited += 1 }
-    if monitor.baseline_flow() is not none { waited = 0 }
-    allowed = i128(start.baseline.needed) + monitor.alarm_settings().sustained_samples
-    if waited >= allowed and not monitor.is_baseline_overdue() { return false }
-  }
-
-  true
-}
-
 // The baseline is overdue exactly while there's none, and the samples accepted since there last was
-// one have reached the baseline's count plus the sustained count in use.
+// one have reached the baseline's count plus the sustained count in use. So a monitor that keeps
+// accepting samples is never silently without one for long, however often it's acknowledged.
 pub fn baseline_is_overdue_on_time(start: Monitor, events: [Event]) -> Bool {
   claim succeeds and result
 
@@ -341,7 +323,7 @@ pub fn baseline_is_overdue_on_time(start: Monitor, events: [Event]) -> Bool {
     outcome = apply(edit monitor, event)
     if monitor.baseline_flow() is not none {
       waited = 0
-    } else if outcome is some(:learning(_)) {
+    } else if accepted_flow(outcome) is not none {
       waited = min(waited + 1, Int.max_value())
     }
 

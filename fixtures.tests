@@ -1,7 +1,10 @@
+// The settings and samples that the tests share. Each of the settings is named for what it adds.
+
 import ./sample { Sample }
 import ./settings { AlarmSettings, Settings }
 
-pub const usual = Settings {
+// With a baseline of 40, a flow below 30 is low.
+pub const required_only = Settings {
   reference_pressure: 10.0,
   baseline_samples: 2,
   trip_fraction: 0.75,
@@ -18,35 +21,38 @@ pub const at_reference = Sample {
   celsius: 25.0,
 }
 
-// A skid with osmotic pressure, whose flow is low below 36 once it has a baseline of 40.
-pub const brackish = Settings {
-  reference_pressure: 10.0,
+// This skid has osmotic pressure too, and trips sooner: with a baseline of 40, below 36.
+pub const with_leasts = Settings {
+  ..required_only,
   osmotic_pressure: 2.0,
   least_driving_pressure: 5.0,
-  baseline_samples: 4,
   least_baseline_flow: 10.0,
   trip_fraction: 0.9,
   sustained_samples: 2,
   hysteresis_samples: 48,
 }
 
-// The same skid, for tests that take it through many cleanings.
-pub const wearing = Settings {
-  ..brackish,
-  baseline_samples: 2,
+pub const with_long_baseline = Settings { ..with_leasts, baseline_samples: 4 }
+
+pub const with_fractions = Settings {
+  ..with_leasts,
   recovery_fraction: 0.95,
   replacement_fraction: 0.8,
 }
 
-// The same again, with the greatest readings that its sensors could truly give.
-pub const bounded = Settings { ..wearing, greatest_flow: 100.0, greatest_pressure: 20.0 }
+pub const with_greatests = Settings {
+  ..with_fractions,
+  greatest_flow: 100.0,
+  greatest_pressure: 20.0,
+}
 
-pub const wearing_alarms = AlarmSettings {
-  trip_fraction: 0.9,
-  sustained_samples: 2,
-  hysteresis_samples: 48,
-  recovery_fraction: 0.95,
-  replacement_fraction: 0.8,
+// What the last two start with. Tests expect these of the package, so this doesn't call its code.
+pub const starting_alarms = AlarmSettings {
+  trip_fraction: with_fractions.trip_fraction,
+  sustained_samples: with_fractions.sustained_samples,
+  hysteresis_samples: with_fractions.hysteresis_samples,
+  recovery_fraction: with_fractions.recovery_fraction,
+  replacement_fraction: with_fractions.replacement_fraction,
 }
 
 pub fn gauged(feed: F64, concentrate: F64, permeate: F64, flow: F64) -> Sample {
@@ -59,5 +65,5 @@ pub fn gauged(feed: F64, concentrate: F64, permeate: F64, flow: F64) -> Sample {
   }
 }
 
-// With the brackish settings, this is at the reference conditions.
+// With `with_leasts` or any settings after it, this is at the reference conditions.
 pub fn running(flow: F64) -> Sample { gauged(14.0, 12.0, 1.0, flow) }

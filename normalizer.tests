@@ -1,6 +1,6 @@
-import ./fixtures { at_reference, bounded, brackish, gauged, running, usual }
+import ./fixtures { at_reference, gauged, required_only, running, with_greatests, with_leasts }
 
-fn normalized(sample: Sample) -> F64 { Normalizer.new(usual).flow(sample) }
+fn normalized(sample: Sample) -> F64 { Normalizer.new(required_only).flow(sample) }
 
 expect normalized(at_reference) == 40.0
 
@@ -11,7 +11,7 @@ test "flow is scaled by reference over current net driving pressure" {
 }
 
 test "osmotic pressure comes off the net driving pressure" {
-  normalizer = Normalizer.new(Settings { ..usual, osmotic_pressure: 5.0 })
+  normalizer = Normalizer.new(Settings { ..required_only, osmotic_pressure: 5.0 })
   expect normalizer.flow(at_reference) == 80.0
   expect normalizer.flow(Sample {
     ..at_reference,
@@ -23,7 +23,7 @@ test "flow is corrected to the reference temperature" {
   cold = Sample { ..at_reference, celsius: 10.0 }
   expect normalized(cold).is_near(40.0 * 1.711, 0.02)
 
-  to_cold = Normalizer.new(Settings { ..usual, reference_celsius: 10.0 })
+  to_cold = Normalizer.new(Settings { ..required_only, reference_celsius: 10.0 })
   expect to_cold.flow(cold) == 40.0
   expect to_cold.flow(at_reference).is_near(40.0 / 1.711, 0.02)
 }
@@ -47,19 +47,19 @@ test "so does one within a millionth of the sample's largest pressure" {
 }
 
 test "no reference pressure makes a running skid look stopped" {
-  normalizer = Normalizer.new(Settings { ..usual, reference_pressure: each(1e7, 1e100) })
+  normalizer = Normalizer.new(Settings { ..required_only, reference_pressure: each(1e7, 1e100) })
   expect normalizer.flow(Sample { ..at_reference, permeate_pressure: each(1.0, 10.89) }) succeeds
 }
 
 test "exactly the least driving pressure is accepted, and less is rejected" {
-  normalizer = Normalizer.new(brackish)
+  normalizer = Normalizer.new(with_leasts)
   expect normalizer.flow(gauged(9.0, 7.0, 1.0, 20.0)) == 40.0
   below = gauged(each(8.5, 8.999_999_999), 7.0, 1.0, 20.0)
   expect normalizer.flow(below) fails :below_least_driving_pressure
 }
 
 test "that reason comes after no driving pressure, and before the temperature" {
-  normalizer = Normalizer.new(brackish)
+  normalizer = Normalizer.new(with_leasts)
   expect normalizer.flow(gauged(3.0, 3.0, 1.0, 20.0)) fails :no_driving_pressure
   expect normalizer.flow(gauged(8.5, 7.0, 1.0, F64.nan())) fails :not_finite
   hot = Sample { ..gauged(8.5, 7.0, 1.0, 20.0), celsius: 50.0 }
@@ -68,12 +68,12 @@ test "that reason comes after no driving pressure, and before the temperature" {
 
 test "exactly a greatest is accepted" {
   sample = each(running(100.0), running(-100.0), gauged(20.0, 12.0, 1.0, 40.0))
-  expect Normalizer.new(bounded).flow(sample) succeeds
-  expect Normalizer.new(bounded).flow(gauged(20.0, 20.0, -20.0, 40.0)) succeeds
+  expect Normalizer.new(with_greatests).flow(sample) succeeds
+  expect Normalizer.new(with_greatests).flow(gauged(20.0, 20.0, -20.0, 40.0)) succeeds
 }
 
 test "what's beyond one is rejected, for a reason that only not being finite comes before" {
-  (normalizer, sign) = (Normalizer.new(bounded), each(1.0, -1.0))
+  (normalizer, sign) = (Normalizer.new(with_greatests), each(1.0, -1.0))
   wild = each(
     running(sign * 100.1),
     gauged(sign * 20.1, 12.0, 1.0, 40.0),
@@ -118,22 +118,42 @@ test "an overflow isn't taken for a very high or a very low flow" {
 
 test "a bad setting is named" {
   bad = each(-1.0, F64.nan(), F64.infinity())
-  expect Normalizer.new(Settings { ..usual, reference_pressure: bad }) fails :reference_pressure
-  expect Normalizer.new(Settings { ..usual, reference_pressure: 0.0 }) fails :reference_pressure
-  expect Normalizer.new(Settings { ..usual, reference_celsius: bad }) fails :reference_celsius
-  expect Normalizer.new(Settings { ..usual, osmotic_pressure: bad }) fails :osmotic_pressure
   expect Normalizer.new(Settings {
-    ..usual,
+    ..required_only,
+    reference_pressure: bad,
+  }) fails :reference_pressure
+
+  expect Normalizer.new(Settings {
+    ..required_only,
+    reference_pressure: 0.0,
+  }) fails :reference_pressure
+
+  expect Normalizer.new(Settings {
+    ..required_only,
+    reference_celsius: bad,
+  }) fails :reference_celsius
+
+  expect Normalizer.new(Settings { ..required_only, osmotic_pressure: bad }) fails :osmotic_pressure
+  expect Normalizer.new(Settings {
+    ..required_only,
     least_driving_pressure: bad,
   }) fails :least_driving_pressure
 }
 
 test "a greatest has to be above 0, and may be infinite" {
   bad = each(0.0, -1.0, F64.nan())
-  expect Normalizer.new(Settings { ..usual, greatest_flow: bad }) fails :greatest_flow
-  expect Normalizer.new(Settings { ..usual, greatest_pressure: bad }) fails :greatest_pressure
+  expect Normalizer.new(Settings { ..required_only, greatest_flow: bad }) fails :greatest_flow
+  expect Normalizer.new(Settings {
+    ..required_only,
+    greatest_pressure: bad,
+  }) fails :greatest_pressure
+
   good = each(5e-324, F64.infinity())
-  expect Normalizer.new(Settings { ..usual, greatest_flow: good, greatest_pressure: good }) succeeds
+  expect Normalizer.new(Settings {
+    ..required_only,
+    greatest_flow: good,
+    greatest_pressure: good,
+  }) succeeds
 }
 
 expect "{BadSetting.greatest_flow}" == "greatest_flow has to be above 0"

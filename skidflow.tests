@@ -1,10 +1,10 @@
 import codec
-import ./fixtures { at_reference, bounded, running, usual }
+import ./fixtures { at_reference, required_only, running, with_greatests }
 import ./wear { Cleaning }
 
-// With the usual settings, this has a baseline of 40, and a flow below 30 is low.
+// With `required_only`, this has a baseline of 40, and a flow below 30 is low.
 fn monitor_with_baseline() -> Monitor {
-  var monitor = Monitor.new(usual)
+  var monitor = Monitor.new(required_only)
   expect monitor.observe_flow(38.0) == :learning(38.0) and monitor.baseline_flow() is none
   expect monitor.observe_flow(42.0) == :learning(42.0) and monitor.baseline_flow() == 40.0
   monitor
@@ -34,14 +34,14 @@ test "a flow exactly at the fraction isn't low, and one that's zero or reversed 
 }
 
 test "a tie in decimals can round to low" {
-  var monitor = Monitor.new(bounded)
+  var monitor = Monitor.new(with_greatests)
   for _ in 0..2 { _ = monitor.observe(running(13.0)) }
   expect monitor.observe(running(11.7)) == :low(11.7)
 }
 
 test "no flow is low even if the fraction of baseline rounds to zero" {
   (trip_fraction, clean) = each((1.5e-323, 0.1), (0.4, 5e-324))
-  var monitor = Monitor.new(Settings { ..usual, trip_fraction, sustained_samples: 1 })
+  var monitor = Monitor.new(Settings { ..required_only, trip_fraction, sustained_samples: 1 })
   for _ in 0..2 { expect monitor.observe_flow(clean) == :learning(clean) }
   expect monitor.observe_flow(clean) == :normal(clean)
   expect monitor.observe_flow(0.0) == :cleaning_request(0.0)
@@ -89,7 +89,7 @@ test "a stopped skid whose pressures cancel raises no request" {
 }
 
 test "a trickle from a stopped skid stays out of the baseline" {
-  var monitor = Monitor.new(usual)
+  var monitor = Monitor.new(required_only)
   _ = monitor.observe(Sample { ..at_rest, permeate_flow: 0.01 })
   for _ in 0..2 { _ = monitor.observe_flow(40.0) }
   expect monitor.baseline_flow() == 40.0
@@ -121,22 +121,31 @@ test "a cleaning starts a fresh baseline, but doesn't end the window" {
 }
 
 test "a bad setting is named" {
-  expect Monitor.new(Settings { ..usual, reference_pressure: 0.0 }) fails :reference_pressure
-  expect Monitor.new(Settings { ..usual, baseline_samples: 0 }) fails :baseline_samples
-  expect Monitor.new(Settings { ..usual, sustained_samples: 0 }) fails :sustained_samples
-  expect Monitor.new(Settings { ..usual, hysteresis_samples: -1 }) fails :hysteresis_samples
+  expect Monitor.new(Settings {
+    ..required_only,
+    reference_pressure: 0.0,
+  }) fails :reference_pressure
+
+  expect Monitor.new(Settings { ..required_only, baseline_samples: 0 }) fails :baseline_samples
+  expect Monitor.new(Settings { ..required_only, sustained_samples: 0 }) fails :sustained_samples
+  expect Monitor.new(Settings { ..required_only, hysteresis_samples: -1 }) fails :hysteresis_samples
   least_baseline_flow = each(-1.0, F64.nan(), F64.infinity())
-  expect Monitor.new(Settings { ..usual, least_baseline_flow }) fails :least_baseline_flow
+  expect Monitor.new(Settings { ..required_only, least_baseline_flow }) fails :least_baseline_flow
   trip_fraction = each(0.0, 1.001, 90.0, F64.nan())
-  expect Monitor.new(Settings { ..usual, trip_fraction }) fails :trip_fraction
+  expect Monitor.new(Settings { ..required_only, trip_fraction }) fails :trip_fraction
 }
 
 test "if several settings are bad, the first is named" {
-  pressure_and_flow = Settings { ..bounded, least_driving_pressure: -1.0, greatest_flow: 0.0 }
+  pressure_and_flow = Settings {
+    ..with_greatests,
+    least_driving_pressure: -1.0,
+    greatest_flow: 0.0,
+  }
+
   expect Monitor.new(pressure_and_flow) fails :least_driving_pressure
-  pressure_and_count = Settings { ..bounded, greatest_pressure: 0.0, baseline_samples: 0 }
+  pressure_and_count = Settings { ..with_greatests, greatest_pressure: 0.0, baseline_samples: 0 }
   expect Monitor.new(pressure_and_count) fails :greatest_pressure
-  flow_and_fraction = Settings { ..bounded, least_baseline_flow: -1.0, trip_fraction: 0.0 }
+  flow_and_fraction = Settings { ..with_greatests, least_baseline_flow: -1.0, trip_fraction: 0.0 }
   expect Monitor.new(flow_and_fraction) fails :least_baseline_flow
 }
 
@@ -190,7 +199,7 @@ test "a saved monitor whose trip fraction is out of range is refused" {
 }
 
 test "a saved monitor whose baseline isn't finite and above zero is refused" {
-  var half_learned = Monitor.new(usual)
+  var half_learned = Monitor.new(required_only)
   _ = half_learned.observe_flow(40.0)
   saved = contents(each(monitor_with_baseline(), half_learned), version: each(1..=3))
   bad = each(-40.0, 0.0, -0.0, F64.nan(), F64.infinity(), -F64.infinity())
@@ -217,7 +226,7 @@ test "whichever saved bit flips, the monitor is refused or still notices a skid 
   }
 }
 
-// It had the usual settings, and had seen flows of 38, 42, 20, 20, 20 and 20.
+// It had `required_only`, and had seen flows of 38, 42, 20, 20, 20 and 20.
 const saved_by_first_release = "851d05431e7e43ba75819ce2000000000000e83f01848f2bf03590381488030305"
   + "0683f63b8ab7d1c802e2000000000000444002830f752d8525a6e2000000000000f03fe200000000000000"
   + "00e20000000000002440"
@@ -265,7 +274,7 @@ test "a save has exactly the greatest size with every count at its largest and n
   most = Int.max_value()
   cleaning = Cleaning { number: most, baseline: 30.0, mark: 40.0, is_poor: true, run: most }
   largest = Monitor {
-    normalizer: Normalizer.new(usual),
+    normalizer: Normalizer.new(required_only),
     least_baseline_flow: 10.0,
     trip_fraction: 0.9,
     needs_cleaning: true,

@@ -1,28 +1,28 @@
 // The five alarm settings can be read and adjusted while a monitor runs.
 
 import skidflow { AlarmSettings, BadSetting, Monitor, Settings }
-import ../fixtures { running, wearing, wearing_alarms }
+import ../fixtures { running, starting_alarms, with_fractions }
 import ./steps { after_baselines, clean_to, learn, outcomes, reports }
 
 test "a new trip fraction applies from the next sample, to the same baseline" {
   var monitor = after_baselines([40.0])
   expect outcomes(edit monitor, [35.0, 40.0]) == "L."
   monitor.adjust(AlarmSettings { ..monitor.alarm_settings(), trip_fraction: 0.85 })
-  expect monitor.alarm_settings() == AlarmSettings { ..wearing_alarms, trip_fraction: 0.85 }
+  expect monitor.alarm_settings() == AlarmSettings { ..starting_alarms, trip_fraction: 0.85 }
   expect monitor.baseline_flow() == 40.0
   expect outcomes(edit monitor, [35.0, 33.0, 33.0]) == ".L!"
 }
 
 test "the count and the window can be adjusted together" {
   var monitor = after_baselines([40.0])
-  monitor.adjust(AlarmSettings { ..wearing_alarms, sustained_samples: 3, hysteresis_samples: 2 })
+  monitor.adjust(AlarmSettings { ..starting_alarms, sustained_samples: 3, hysteresis_samples: 2 })
   expect outcomes(edit monitor, [30.0; 6]) == "LL!LL!"
 }
 
 test "an adjustment doesn't clear a request" {
   var monitor = after_baselines([40.0])
   expect outcomes(edit monitor, [30.0, 30.0]) == "L!"
-  monitor.adjust(AlarmSettings { ..wearing_alarms, trip_fraction: 0.7 })
+  monitor.adjust(AlarmSettings { ..starting_alarms, trip_fraction: 0.7 })
   expect outcomes(edit monitor, [30.0]) == "." and monitor.needs_cleaning
   monitor.acknowledge_cleaning()
   expect not monitor.needs_cleaning
@@ -33,7 +33,7 @@ test "verdicts stand, advice follows at once, and a cleaning is judged as it's c
   made = reports(monitor)
   expect made.map(report => report.is_poor) == [true, true] and not monitor.is_replacement_advised()
   monitor.adjust(AlarmSettings {
-    ..wearing_alarms,
+    ..starting_alarms,
     recovery_fraction: 0.8,
     replacement_fraction: 0.9,
   })
@@ -58,31 +58,31 @@ fn expect_refused(chosen: AlarmSettings, name: BadSetting) {
   var refused: BadSetting? = none
   monitor.adjust(chosen) catch reason { refused = reason }
   expect refused == name and monitor.save() == before
-  expect monitor.alarm_settings() == wearing_alarms and outcomes(edit monitor, [35.0]) == "L"
+  expect monitor.alarm_settings() == starting_alarms and outcomes(edit monitor, [35.0]) == "L"
 }
 
 test "a bad value is refused by its name, and then none is taken" {
   for trip_fraction in [0.0, 1.1, F64.nan()] {
-    expect_refused(AlarmSettings { ..wearing_alarms, trip_fraction }, :trip_fraction)
+    expect_refused(AlarmSettings { ..starting_alarms, trip_fraction }, :trip_fraction)
   }
 
-  expect_refused(AlarmSettings { ..wearing_alarms, sustained_samples: 0 }, :sustained_samples)
+  expect_refused(AlarmSettings { ..starting_alarms, sustained_samples: 0 }, :sustained_samples)
   for trip_fraction in [0.9, 0.7] {
-    chosen = AlarmSettings { ..wearing_alarms, trip_fraction, hysteresis_samples: -1 }
+    chosen = AlarmSettings { ..starting_alarms, trip_fraction, hysteresis_samples: -1 }
     expect_refused(chosen, :hysteresis_samples)
   }
 
   for bad in [-0.1, 1.1, F64.nan()] {
-    expect_refused(AlarmSettings { ..wearing_alarms, recovery_fraction: bad }, :recovery_fraction)
-    chosen = AlarmSettings { ..wearing_alarms, replacement_fraction: bad }
+    expect_refused(AlarmSettings { ..starting_alarms, recovery_fraction: bad }, :recovery_fraction)
+    chosen = AlarmSettings { ..starting_alarms, replacement_fraction: bad }
     expect_refused(chosen, :replacement_fraction)
   }
 }
 
 test "if several values are bad, the first is named" {
-  both = AlarmSettings { ..wearing_alarms, trip_fraction: 0.0, sustained_samples: 0 }
+  both = AlarmSettings { ..starting_alarms, trip_fraction: 0.0, sustained_samples: 0 }
   expect_refused(both, :trip_fraction)
-  others = AlarmSettings { ..wearing_alarms, hysteresis_samples: -1, recovery_fraction: 1.1 }
+  others = AlarmSettings { ..starting_alarms, hysteresis_samples: -1, recovery_fraction: 1.1 }
   expect_refused(others, :hysteresis_samples)
 }
 
@@ -96,7 +96,7 @@ test "any mix of values is taken or refused just as for a new monitor" {
   }
 
   fresh = Monitor.new(Settings {
-    ..wearing,
+    ..with_fractions,
     trip_fraction: chosen.trip_fraction,
     sustained_samples: chosen.sustained_samples,
     hysteresis_samples: chosen.hysteresis_samples,
@@ -107,7 +107,7 @@ test "any mix of values is taken or refused just as for a new monitor" {
     return
   }
 
-  var monitor = Monitor.new(wearing)
+  var monitor = Monitor.new(with_fractions)
   monitor.adjust(chosen)
   expect monitor.save() == fresh.save()
 }
@@ -115,7 +115,7 @@ test "any mix of values is taken or refused just as for a new monitor" {
 test "a panel may send the values in use before every sample" {
   var monitor = after_baselines([40.0])
   for expected in ["L", "!", "L"] {
-    monitor.adjust(wearing_alarms)
+    monitor.adjust(starting_alarms)
     expect outcomes(edit monitor, [30.0]) == expected
   }
 }

@@ -1,7 +1,7 @@
 // Replacement is advised while two cleanings in a row have left too little of the original flow.
 
 import skidflow { Monitor, Settings }
-import ../fixtures { running, wearing }
+import ../fixtures { running, with_fractions }
 import ./steps { after_baselines, clean_to, learn, reports }
 
 fn is_advised(baselines: [F64]) -> Bool { after_baselines(baselines).is_replacement_advised() }
@@ -35,7 +35,7 @@ test "a slow slide is advised on, though no cleaning is poor" {
 }
 
 test "advice goes by the original that's now held" {
-  var monitor = Monitor.new(wearing)
+  var monitor = Monitor.new(with_fractions)
   monitor.enter_original_flow(50.0)
   learn(edit monitor, 40.0)
   clean_to(edit monitor, [39.0, 39.0])
@@ -81,6 +81,10 @@ test "advice neither raises a request nor holds one back, and a replacement with
 
 test "a replacement fraction has to be from 0 to 1" {
   bad = each(-0.1, 1.1, F64.nan(), F64.infinity())
-  expect Monitor.new(Settings { ..wearing, replacement_fraction: bad }) fails :replacement_fraction
-  _ = Monitor.new(Settings { ..wearing, replacement_fraction: each(0.0, 1.0) })
+  expect Monitor.new(Settings {
+    ..with_fractions,
+    replacement_fraction: bad,
+  }) fails :replacement_fraction
+
+  _ = Monitor.new(Settings { ..with_fractions, replacement_fraction: each(0.0, 1.0) })
 }

@@ -2,14 +2,14 @@
 
 import random
 import skidflow { Average, Monitor, Outcome, Sample }
-import ../fixtures { bounded, brackish, gauged, running }
+import ../fixtures { gauged, running, with_greatests, with_leasts }
 import ./steps { learn }
 
 const good = running(40.0)
 const stopped = gauged(0.0, 0.0, 0.0, 0.0)
 
 fn average(readings: [Sample]) -> Average {
-  var interval = Monitor.new(brackish).screened_interval()
+  var interval = Monitor.new(with_leasts).screened_interval()
   for reading in readings { interval.add(reading) }
   interval.finish()
 }
@@ -30,7 +30,7 @@ test "readings from a start are left out, like those from a stop" {
 }
 
 test "with none kept there's no sample, and the next interval starts afresh" {
-  var interval = Monitor.new(brackish).screened_interval()
+  var interval = Monitor.new(with_leasts).screened_interval()
   for _ in 0..60 { interval.add(stopped) }
   expect interval.finish() == Average { sample: none, left_out: 60 }
 
@@ -41,7 +41,7 @@ test "with none kept there's no sample, and the next interval starts afresh" {
 }
 
 test "a sample counts in full, even if only one reading was kept" {
-  var monitor = Monitor.new(bounded), interval = monitor.screened_interval()
+  var monitor = Monitor.new(with_greatests), interval = monitor.screened_interval()
   learn(edit monitor, 40.0)
   for expected in [Outcome.low(20.0), :cleaning_request(20.0)] {
     for _ in 0..59 { interval.add(stopped) }
@@ -53,8 +53,8 @@ test "a sample counts in full, even if only one reading was kept" {
 
 // Each reading has a driving pressure of exactly 5, but their plain mean's rounds to just under it.
 test "a skid that loses its flow at exactly the least driving pressure isn't missed" {
-  var monitor = Monitor.new(brackish)
-  for _ in 0..4 { _ = monitor.observe(good) }
+  var monitor = Monitor.new(with_leasts)
+  learn(edit monitor, 40.0)
   dry = gauged(8.4, 7.6, 1.0, 0.0)
   sample = average(List.filled(60, dry)).sample else panic("it kept readings")
   expect monitor.observe(sample) == :low(0.0)
@@ -65,7 +65,7 @@ test "a skid that loses its flow at exactly the least driving pressure isn't mis
 test "readings that are only just accepted make a sample that's accepted, with their mean flow" (
   seed: u32,
 ) {
-  var rng = random.new(seed), monitor = Monitor.new(brackish)
+  var rng = random.new(seed), monitor = Monitor.new(with_leasts)
   var interval = monitor.screened_interval(), flows = List<F64>()
   celsius = each(0.0, 45.0)
   for _ in 0..1 + rng.below(60) {

@@ -1,12 +1,12 @@
 // An adjustment may come partway through a run of low samples, or through a window.
 
 import skidflow { AlarmSettings, Monitor }
-import ../fixtures { wearing_alarms }
+import ../fixtures { starting_alarms }
 import ./steps { after_baselines, learn, outcomes }
 
 // With a baseline of 40, a flow is low below 40 times the fraction.
 fn tuned(trip_fraction: F64, sustained_samples: Int, hysteresis_samples: Int) -> AlarmSettings {
-  AlarmSettings { ..wearing_alarms, trip_fraction, sustained_samples, hysteresis_samples }
+  AlarmSettings { ..starting_alarms, trip_fraction, sustained_samples, hysteresis_samples }
 }
 
 // Returns the outcomes before and after an adjustment, with a space between them.
@@ -74,7 +74,7 @@ test "an adjustment that's undone before the next sample leaves no trace" {
   expect outcomes(edit monitor, [35.0; 4]) == "L!LL"
   before = monitor.save()
   monitor.adjust(tuned(0.5, 1, 0))
-  monitor.adjust(wearing_alarms)
+  monitor.adjust(starting_alarms)
   expect monitor.save() == before
 }
 

@@ -3,7 +3,7 @@
 
 import random
 import skidflow { Interval, Monitor, Sample, Settings }
-import ../fixtures { at_reference, usual }
+import ../fixtures { at_reference, required_only }
 
 // A controller often gets its readings as F32s.
 fn pressure(steps: Int, step_size: F64, is_f32: Bool) -> F64 {
@@ -41,7 +41,7 @@ test "an interval is accepted exactly when its gauges show driving pressure" (se
   }
 
   var monitor = Monitor.new(Settings {
-    ..usual,
+    ..required_only,
     reference_pressure: pressure(100 + rng.below(2000), step_size, is_f32),
     osmotic_pressure: pressure(osmotic, step_size, is_f32),
   })

@@ -3,7 +3,7 @@
 
 import random
 import skidflow { AlarmSettings, Monitor, Outcome, Report, Sample, Settings }
-import ../fixtures { at_reference, usual }
+import ../fixtures { at_reference, required_only }
 import ./steps { reports }
 
 // An accepted sample's flow, and the settings that were in use for it.
@@ -276,7 +276,7 @@ test "the monitor agrees with a plain version over a long history" (seed: u32) {
 
 test "the monitor agrees with the plain version at each tenth of a degree" {
   for tenths in 0..=450 {
-    var monitor = Monitor.new(usual), model = Model { settings: usual }
+    var monitor = Monitor.new(required_only), model = Model { settings: required_only }
     sample = Sample { ..at_reference, celsius: F64(tenths) / 10.0 }
     expect agree(monitor.observe(sample), model.observe(sample))
   }

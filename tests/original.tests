@@ -1,11 +1,11 @@
 // The original flow is the first baseline, unless a controller enters another.
 
 import skidflow { BadOriginal, Monitor }
-import ../fixtures { running, wearing }
+import ../fixtures { running, with_fractions }
 import ./steps { after_baselines, clean_to, learn }
 
 test "the first baseline is the original, and later ones aren't" {
-  var monitor = Monitor.new(wearing)
+  var monitor = Monitor.new(with_fractions)
   _ = monitor.observe(running(38.0))
   expect monitor.original_flow() is none
   _ = monitor.observe(running(42.0))
@@ -15,7 +15,7 @@ test "the first baseline is the original, and later ones aren't" {
 }
 
 test "an entered original outranks the first baseline, whenever it's entered" {
-  var monitor = Monitor.new(wearing)
+  var monitor = Monitor.new(with_fractions)
   entered_at = each(0..=2)
   for at in 0..=2 {
     if at == entered_at { monitor.enter_original_flow(50.0) }
@@ -28,7 +28,7 @@ test "an entered original outranks the first baseline, whenever it's entered" {
 }
 
 test "an entry that isn't finite and above zero is refused, and changes nothing" {
-  var monitor = each(Monitor.new(wearing), after_baselines([40.0]))
+  var monitor = each(Monitor.new(with_fractions), after_baselines([40.0]))
   before = monitor.save()
   flow = each(0.0, -0.0, -1.0, F64.nan(), F64.infinity(), -F64.infinity())
   expect monitor.enter_original_flow(flow) fails BadOriginal {}
@@ -45,7 +45,7 @@ test "the tiniest original makes a share infinite, and brings no advice" {
 }
 
 test "a restart keeps an entered original" {
-  var monitor = Monitor.new(wearing)
+  var monitor = Monitor.new(with_fractions)
   monitor.enter_original_flow(50.0)
   monitor = Monitor.restore(monitor.save()) else panic("it doesn't read back")
   learn(edit monitor, 40.0)

@@ -1,11 +1,11 @@
 // A monitor that can't learn a baseline raises no request, so it has to say so.
 
 import skidflow { AlarmSettings, Monitor, Sample, Settings }
-import ../fixtures { bounded, running, wearing_alarms }
+import ../fixtures { running, starting_alarms, with_greatests }
 import ./steps { learn, overdue, reports }
 
 fn after_40() -> Monitor {
-  var monitor = Monitor.new(bounded)
+  var monitor = Monitor.new(with_greatests)
   learn(edit monitor, 40.0)
   monitor
 }
@@ -18,7 +18,7 @@ test "membranes that a cleaning ruins leave the baseline overdue, until there is
   expect not monitor.is_baseline_overdue()
   expect overdue(edit monitor, [9.0]) == "O" and not monitor.needs_cleaning
 
-  monitor.adjust(AlarmSettings { ..wearing_alarms, sustained_samples: 3 })
+  monitor.adjust(AlarmSettings { ..starting_alarms, sustained_samples: 3 })
   expect not monitor.is_baseline_overdue()
   expect overdue(edit monitor, [40.0, 40.0]) == "O."
   expect monitor.baseline_flow() == 40.0 and reports(monitor).map(report => report.number) == [1]
@@ -29,7 +29,7 @@ test "membranes that a cleaning ruins leave the baseline overdue, until there is
 
 test "a new monitor's baseline is overdue unless it's complete in time" {
   (flows, expected) = each(([9.0, 9.0, 40.0, 40.0], "...."), ([9.0, 9.0, 9.0, 40.0], "...O"))
-  var monitor = Monitor.new(bounded)
+  var monitor = Monitor.new(with_greatests)
   expect overdue(edit monitor, flows) == expected
 }
 
@@ -47,7 +47,7 @@ test "a stuck acknowledgement leaves the baseline overdue" {
 }
 
 test "it goes unnoticed while each baseline is completed" {
-  var monitor = Monitor.new(Settings { ..bounded, baseline_samples: 1 })
+  var monitor = Monitor.new(Settings { ..with_greatests, baseline_samples: 1 })
   expect overdue(edit monitor, [40.0]) == "."
   for _ in 0..4 {
     monitor.acknowledge_cleaning()
@@ -61,7 +61,7 @@ test "it goes unnoticed while each baseline is completed" {
 }
 
 test "a lower sustained count makes it overdue at once, and a restart keeps it so" {
-  var monitor = Monitor.new(Settings { ..bounded, sustained_samples: 5 })
+  var monitor = Monitor.new(Settings { ..with_greatests, sustained_samples: 5 })
   expect overdue(edit monitor, [9.0; 4]) == "...."
   monitor.adjust(AlarmSettings { ..monitor.alarm_settings(), sustained_samples: 2 })
   expect monitor.is_baseline_overdue()
@@ -71,6 +71,6 @@ test "a lower sustained count makes it overdue at once, and a restart keeps it s
 test "the largest counts never make it overdue" {
   most = Int.max_value()
   (baseline_samples, sustained_samples) = each((most, 1), (2, most), (most, most))
-  var monitor = Monitor.new(Settings { ..bounded, baseline_samples, sustained_samples })
+  var monitor = Monitor.new(Settings { ..with_greatests, baseline_samples, sustained_samples })
   expect overdue(edit monitor, [9.0; 5]) == "....."
 }

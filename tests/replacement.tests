@@ -1,7 +1,7 @@
 // New membranes start afresh, but for the hysteresis window.
 
 import skidflow { Monitor, Report, Settings }
-import ../fixtures { running, wearing }
+import ../fixtures { running, with_fractions }
 import ./steps { after_baselines, clean_to, learn, reports }
 
 test "a replacement forgets the original, even an entered one" {
@@ -14,7 +14,7 @@ test "a replacement forgets the original, even an entered one" {
 }
 
 test "a replacement forgets a baseline that's half learned" {
-  var monitor = Monitor.new(wearing)
+  var monitor = Monitor.new(with_fractions)
   _ = monitor.observe(running(20.0))
   monitor.acknowledge_replacement()
   learn(edit monitor, 44.0)
@@ -22,7 +22,7 @@ test "a replacement forgets a baseline that's half learned" {
 }
 
 test "a replacement clears a request, but doesn't end the window" {
-  var monitor = Monitor.new(Settings { ..wearing, hysteresis_samples: 5 })
+  var monitor = Monitor.new(Settings { ..with_fractions, hysteresis_samples: 5 })
   for flow in [40.0, 40.0, 20.0, 20.0] { _ = monitor.observe(running(flow)) }
   expect monitor.needs_cleaning
   monitor.acknowledge_replacement()

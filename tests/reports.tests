@@ -1,7 +1,7 @@
 // Each baseline after the first is reported on.
 
 import skidflow { Monitor, Report, Sample, Settings }
-import ../fixtures { running, wearing }
+import ../fixtures { running, with_fractions }
 import ./steps { after_baselines, clean_to, learn, reports }
 
 test "a report is made when the baseline after a cleaning is complete" {
@@ -48,7 +48,7 @@ test "the latest eight reports are kept, newest first" {
 }
 
 test "an entered original sets the shares, but not the first mark" {
-  var monitor = Monitor.new(wearing)
+  var monitor = Monitor.new(with_fractions)
   monitor.enter_original_flow(50.0)
   learn(edit monitor, 40.0)
   expect monitor.original_flow() == 50.0 and reports(monitor).is_empty()
@@ -61,7 +61,7 @@ test "an entered original sets the shares, but not the first mark" {
 }
 
 test "unfinished baselines make no report, and only compared samples make a run" {
-  var monitor = Monitor.new(wearing)
+  var monitor = Monitor.new(with_fractions)
   _ = monitor.observe(running(20.0))
   clean_to(edit monitor, [40.0])
   expect monitor.original_flow() == 40.0 and reports(monitor).is_empty()
@@ -87,6 +87,6 @@ test "unfinished baselines make no report, and only compared samples make a run"
 
 test "a recovery fraction has to be from 0 to 1" {
   bad = each(-0.1, 1.1, F64.nan(), F64.infinity())
-  expect Monitor.new(Settings { ..wearing, recovery_fraction: bad }) fails :recovery_fraction
-  _ = Monitor.new(Settings { ..wearing, recovery_fraction: each(0.0, 1.0) })
+  expect Monitor.new(Settings { ..with_fractions, recovery_fraction: bad }) fails :recovery_fraction
+  _ = Monitor.new(Settings { ..with_fractions, recovery_fraction: each(0.0, 1.0) })
 }

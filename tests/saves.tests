@@ -2,11 +2,11 @@
 
 import codec
 import skidflow { AlarmSettings, Monitor, Report, greatest_save_size }
-import ../fixtures { bounded, brackish, gauged, running, wearing_alarms }
+import ../fixtures { gauged, running, starting_alarms, with_greatests, with_long_baseline }
 import ./steps { after_baselines, clean_to, learn, outcomes, overdue, reports }
 
 fn after(flows: [F64]) -> Monitor {
-  var monitor = Monitor.new(brackish)
+  var monitor = Monitor.new(with_long_baseline)
   for flow in flows { _ = monitor.observe(running(flow)) }
   monitor
 }
@@ -77,7 +77,7 @@ test "a save with any byte added anywhere is refused" {
   }
 }
 
-// It had the brackish settings, less the two leasts, and had seen flows of 40, 40, 40, 40, 28, 28.
+// It had `with_long_baseline`, less the two leasts, and had seen flows of 40, 40, 40, 40, 28, 28.
 const older = "851d05431e7e43ba75819ce2cdccccccccccec3f01848f2bf0359038148802021830183083f63b8ab7"
   + "d1c804e2000000000000444004830f752d8525a6e2000000000000f03fe20000000000000040e2000000000000"
   + "2440"
@@ -128,7 +128,7 @@ test "the first saves that had a checksum are still restored" {
   expect at_request(monitor, flows) == at_request(after([40.0, 40.0, 40.0, 40.0]), flows)
 }
 
-// The release before reports wrote these two, with the wearing settings less their fractions. This
+// The release before reports wrote these two, with `with_fractions` less their fractions. This
 // one had learned 40, been cleaned to 34, and seen three flows of 34.
 const cleaned_to_34 = "534b46327d00000000000000861d05431e7e43ba75819c17f7e2cdccccccccccec3f00"
   + "848f2bf03590381488000200183083f63b8ab7d1c802e20000000000004140028498480f752d8525a6e2000000"
@@ -174,7 +174,7 @@ test "the first saves that had reports are still restored" {
   expect at_request(monitor, flows) == at_request(todays, flows)
 }
 
-// The release before adjustments wrote these two, with the wearing settings. This one had learned
+// The release before adjustments wrote these two, with `with_fractions`. This one had learned
 // 40, and seen five flows of 30, so its request was three samples ago.
 const in_window = "534b4632c1000000000000008800001d05431e7e43ba75819c22c417f702e2cdccccccccccec3f01"
   + "848f2bf035903814880202182d183083f63b8ab7d1c802e20000000000004440028498480f752d8525a6e200000000"
@@ -208,9 +208,9 @@ const learned_40 = "534b46327d00000000000000861d05431e7e43ba75819c17f7e2cdcccccc
 test "a save from before reports can be given its two fractions" {
   var monitor = restored(learned_40)
   expect monitor.alarm_settings()
-    == AlarmSettings { ..wearing_alarms, recovery_fraction: 0.0, replacement_fraction: 0.0 }
+    == AlarmSettings { ..starting_alarms, recovery_fraction: 0.0, replacement_fraction: 0.0 }
 
-  monitor.adjust(wearing_alarms)
+  monitor.adjust(starting_alarms)
   clean_to(edit monitor, [30.0, 30.0])
   expect reports(monitor).map(report => report.is_poor) == [true, true]
   expect monitor.is_replacement_advised()
@@ -218,7 +218,7 @@ test "a save from before reports can be given its two fractions" {
 
 test "a save from before the checksum can be adjusted" {
   var monitor = restored(older)
-  monitor.adjust(AlarmSettings { ..wearing_alarms, hysteresis_samples: 2 })
+  monitor.adjust(AlarmSettings { ..starting_alarms, hysteresis_samples: 2 })
   expect outcomes(edit monitor, [28.0; 3]) == "LL!"
 }
 
@@ -248,14 +248,14 @@ const just_cleaned = "534b4632c1000000000000008800001d05431e7e43ba75819c22c417f7
 test "a save from before adjustments has its reports, and advice that can be withdrawn" {
   var monitor = restored(worn)
   expect reports(monitor) == reports(after_baselines([40.0, 30.0, 30.0]))
-  expect monitor.alarm_settings() == wearing_alarms and monitor.is_replacement_advised()
-  monitor.adjust(AlarmSettings { ..wearing_alarms, replacement_fraction: 0.7 })
+  expect monitor.alarm_settings() == starting_alarms and monitor.is_replacement_advised()
+  monitor.adjust(AlarmSettings { ..starting_alarms, replacement_fraction: 0.7 })
   expect not monitor.is_replacement_advised()
 }
 
 // Returns how many low samples come before the next request, once the window is 100.
 fn wait_for_request(take monitor: Monitor) -> Int? {
-  monitor.adjust(AlarmSettings { ..wearing_alarms, sustained_samples: 1, hysteresis_samples: 100 })
+  monitor.adjust(AlarmSettings { ..starting_alarms, sustained_samples: 1, hysteresis_samples: 100 })
   outcomes(edit monitor, [20.0; 101]).find('!')
 }
 
@@ -274,7 +274,7 @@ test "a longer window is measured from the latest request that such a save could
 test "such a save's low run outlasts any adjustment but a lower trip fraction" {
   (trip_fraction, expected) = each((0.95, "!"), (0.9, "!"), (0.85, "L"))
   var monitor = restored(quiet)
-  monitor.adjust(AlarmSettings { ..wearing_alarms, trip_fraction, hysteresis_samples: 2 })
+  monitor.adjust(AlarmSettings { ..starting_alarms, trip_fraction, hysteresis_samples: 2 })
   expect outcomes(edit monitor, [30.0]) == expected
 }
 
@@ -289,7 +289,7 @@ const first_with_adjustments = "534b4632ea000000000000008800001d05431e7e43ba7581
 fn adjusted_monitor() -> Monitor {
   var monitor = after_baselines([40.0, 30.0])
   expect outcomes(edit monitor, [20.0, 22.0, 21.0]) == "L!L"
-  monitor.adjust(AlarmSettings { ..wearing_alarms, trip_fraction: 0.8, hysteresis_samples: 24 })
+  monitor.adjust(AlarmSettings { ..starting_alarms, trip_fraction: 0.8, hysteresis_samples: 24 })
   monitor
 }
 
@@ -297,7 +297,7 @@ test "the first saves that had adjustments are still restored" {
   expect restored(first_with_adjustments).save() == adjusted_monitor().save()
 }
 
-// The release before the greatests wrote this, with the wearing settings. It had learned 40, been
+// The release before the greatests wrote this, with `with_fractions`. It had learned 40, been
 // cleaned, and seen 50 flows of 9.
 const ruined = "534b4632d3000000000000008800001d05431e7e43ba75819c22c417f703e2cdccccccccccec3f0085"
   + "8f2bf330f035a857148800e20000000000000000021fffffffffffffff7f183083f63b8ab7d1c802e2000000000000"
@@ -326,7 +326,7 @@ const first_with_greatests = "534b4632dc000000000000008900001d05431e7e43bc67ba75
   + "b1e0e000e2666666666666ee3fe29a9999999999e93f0068e0e0e0e0e0e0e0e0e20000000000002440ce7e8300"
 
 test "a restored monitor has its greatests, and its count toward being overdue" {
-  var monitor = Monitor.new(bounded)
+  var monitor = Monitor.new(with_greatests)
   expect overdue(edit monitor, [9.0; 3]) == "..."
   saved = each(monitor.save(), from_hex(first_with_greatests))
   monitor = Monitor.restore(saved) else panic("it doesn't read back")
@@ -336,7 +336,7 @@ test "a restored monitor has its greatests, and its count toward being overdue" 
 }
 
 test "a save still fits its storage after many cleanings, and comes back from it" {
-  var monitor = Monitor.new(bounded)
+  var monitor = Monitor.new(with_greatests)
   expect monitor.save().size <= greatest_save_size
   learn(edit monitor, 40.0)
   for _ in 0..200 {
@@ -346,14 +346,14 @@ test "a save still fits its storage after many cleanings, and comes back from it
 
   most = Int.max_value()
   monitor.adjust(AlarmSettings {
-    ..wearing_alarms,
+    ..starting_alarms,
     sustained_samples: most,
     hysteresis_samples: most,
   })
 
   expect monitor.save().size <= greatest_save_size
 
-  monitor.adjust(wearing_alarms)
+  monitor.adjust(starting_alarms)
   monitor.acknowledge_cleaning()
   expect overdue(edit monitor, [9.0; 3]) == "..."
   saved = monitor.save()
@@ -366,7 +366,7 @@ test "a save still fits its storage after many cleanings, and comes back from it
 }
 
 test "today's saves have a known size and checksum" {
-  var monitor = Monitor.new(bounded)
+  var monitor = Monitor.new(with_greatests)
   expect monitor.save().size == 220
   learn(edit monitor, 40.0)
   clean_to(edit monitor, [30.0])

@@ -1,7 +1,7 @@
-// What an operator and a skid do to a monitor that has the `wearing` settings.
+// What an operator and a skid do to a monitor that has `with_fractions`.
 
 import skidflow { Monitor, Report, reports_kept }
-import ../fixtures { running, wearing }
+import ../fixtures { running, with_fractions }
 
 pub fn learn(edit monitor: Monitor, flow: F64) {
   for _ in 0..2 { expect monitor.observe(running(flow)) == :learning(flow) }
@@ -16,7 +16,7 @@ pub fn clean_to(edit monitor: Monitor, baselines: [F64]) {
 
 // Returns a new monitor that has learned the first of these, and been cleaned to each of the rest.
 pub fn after_baselines(baselines: [F64]) -> Monitor {
-  var monitor = Monitor.new(wearing)
+  var monitor = Monitor.new(with_fractions)
   learn(edit monitor, baselines[0])
   clean_to(edit monitor, baselines[1..])
   monitor

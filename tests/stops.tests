@@ -2,12 +2,12 @@
 
 import random
 import skidflow { Monitor, Sample, Settings }
-import ../fixtures { brackish, gauged, running }
+import ../fixtures { gauged, running, with_long_baseline }
 
 const stopped = gauged(2.1, 2.1, 0.0, 0.0)
 
 test "a stopped skid with a trace of pressure raises no request" {
-  var monitor = Monitor.new(brackish)
+  var monitor = Monitor.new(with_long_baseline)
   for _ in 0..4 { _ = monitor.observe(running(40.0)) }
   for _ in 0..2 {
     expect monitor.observe(stopped) == :rejected(:below_least_driving_pressure)
@@ -17,14 +17,14 @@ test "a stopped skid with a trace of pressure raises no request" {
 }
 
 test "with no least driving pressure, it does" {
-  var monitor = Monitor.new(Settings { ..brackish, least_driving_pressure: 0.0 })
+  var monitor = Monitor.new(Settings { ..with_long_baseline, least_driving_pressure: 0.0 })
   for _ in 0..4 { _ = monitor.observe(running(40.0)) }
   expect monitor.observe(stopped) == :low(0.0)
   expect monitor.observe(stopped) == :cleaning_request(0.0)
 }
 
 test "a start-up sample stays out of the baseline" {
-  var monitor = Monitor.new(brackish)
+  var monitor = Monitor.new(with_long_baseline)
   expect monitor.observe(gauged(3.2, 3.0, 1.0, 2.0)) == :rejected(:below_least_driving_pressure)
   for _ in 0..4 { _ = monitor.observe(running(40.0)) }
   expect monitor.baseline_flow() == 40.0
@@ -37,7 +37,8 @@ test "wherever a clean skid stops or starts, its baseline is right and no cleani
 ) {
   var rng = random.new(seed)
   least = 1 + rng.below(100)
-  var monitor = Monitor.new(Settings { ..brackish, least_driving_pressure: F64(least) / 10.0 })
+  var monitor =
+    Monitor.new(Settings { ..with_long_baseline, least_driving_pressure: F64(least) / 10.0 })
   for n in 0..20 {
     for _ in 0..rng.below(4) {
       (net, permeate, drop) = (rng.below(least), rng.below(20), rng.below(20))

@@ -1,10 +1,10 @@
 // A permeate valve that's shut after a cleaning mustn't hide fouling.
 
 import skidflow { Monitor, Settings }
-import ../fixtures { brackish, gauged, running }
+import ../fixtures { gauged, running, with_long_baseline }
 
 test "a trickle stays out of the baseline, so a later decline is seen" {
-  var monitor = Monitor.new(brackish)
+  var monitor = Monitor.new(with_long_baseline)
   for flow in [0.05, 40.0, 40.0, 40.0] { expect monitor.observe(running(flow)) == :learning(flow) }
   expect monitor.baseline_flow() is none
   expect monitor.observe(running(40.0)) == :learning(40.0) and monitor.baseline_flow() == 40.0
@@ -13,13 +13,13 @@ test "a trickle stays out of the baseline, so a later decline is seen" {
 }
 
 test "exactly the least flow is learned" {
-  var monitor = Monitor.new(brackish)
+  var monitor = Monitor.new(with_long_baseline)
   for flow in [9.999_999, 10.0, 40.0, 40.0, 40.0] { _ = monitor.observe(running(flow)) }
   expect monitor.baseline_flow() == 32.5
 }
 
 test "it's the measured flow that counts, and not the normalized one" {
-  var monitor = Monitor.new(brackish)
+  var monitor = Monitor.new(with_long_baseline)
   for _ in 0..4 {
     expect monitor.observe(gauged(9.0, 7.0, 1.0, 8.0)) == :learning(16.0)
   }
@@ -33,7 +33,7 @@ test "it's the measured flow that counts, and not the normalized one" {
 }
 
 test "once there's a baseline, a trickle is low" {
-  var monitor = Monitor.new(brackish)
+  var monitor = Monitor.new(with_long_baseline)
   for _ in 0..4 { _ = monitor.observe(running(40.0)) }
   flow = each(0.05, 5e-324, 0.0)
   expect monitor.observe(running(flow)) == :low(flow)
@@ -41,7 +41,8 @@ test "once there's a baseline, a trickle is low" {
 }
 
 test "a trickle after a cleaning is left out too, but uses up the window" {
-  var monitor = Monitor.new(Settings { ..brackish, baseline_samples: 1, hysteresis_samples: 5 })
+  var monitor =
+    Monitor.new(Settings { ..with_long_baseline, baseline_samples: 1, hysteresis_samples: 5 })
   for flow in [40.0, 28.0, 28.0] { _ = monitor.observe(running(flow)) }
   monitor.acknowledge_cleaning()
   for flow in [0.05, 0.05, 0.05, 40.0] { expect monitor.observe(running(flow)) == :learning(flow) }

@@ -2,14 +2,14 @@
 
 import random
 import skidflow { Interval, Monitor, Outcome, Sample, Settings }
-import ../fixtures { bounded, gauged, running, wearing }
+import ../fixtures { gauged, running, with_fractions, with_greatests }
 import ./steps { learn }
 
-// Gives the monitor a screened interval of 59 usual readings and one other, and returns its outcome
-// and how many were left out.
-fn interval_with(edit monitor: Monitor, usual: Sample, other: Sample) -> (Outcome, Int) {
+// Gives the monitor a screened interval of 59 steady readings and one other, and returns its
+// outcome and how many were left out.
+fn interval_with(edit monitor: Monitor, steady: Sample, other: Sample) -> (Outcome, Int) {
   var interval = monitor.screened_interval()
-  for _ in 0..59 { interval.add(usual) }
+  for _ in 0..59 { interval.add(steady) }
   interval.add(other)
   average = interval.finish()
   (monitor.observe(average.sample else panic("it kept readings")), average.left_out)
@@ -19,20 +19,20 @@ const good = running(40.0)
 const spike = running(65535.0)
 
 test "a wild flow stays out of the baseline and the original" {
-  var monitor = Monitor.new(bounded)
+  var monitor = Monitor.new(with_greatests)
   expect interval_with(edit monitor, good, spike) == (:learning(40.0), 1)
   expect interval_with(edit monitor, good, good) == (:learning(40.0), 0)
   expect monitor.baseline_flow() == 40.0 and monitor.original_flow() == 40.0
 }
 
 test "with neither greatest set, it gets in" {
-  var monitor = Monitor.new(wearing)
+  var monitor = Monitor.new(with_fractions)
   for other in [spike, good] { expect interval_with(edit monitor, good, other).1 == 0 }
   expect monitor.baseline_flow() is some(baseline) and baseline.to_fixed(1) == "585.8"
 }
 
 test "a plain interval averages it into a sample that's accepted" {
-  var monitor = Monitor.new(bounded), plain = Interval.new()
+  var monitor = Monitor.new(with_greatests), plain = Interval.new()
   for _ in 0..59 { plain.add(good) }
   plain.add(running(1240.0))
   expect plain.finish() is some(sample)
@@ -43,16 +43,16 @@ test "a plain interval averages it into a sample that's accepted" {
 }
 
 test "it's the measured flow that has a greatest, and not the normalized one" {
-  var monitor = Monitor.new(bounded)
+  var monitor = Monitor.new(with_greatests)
   expect monitor.observe(gauged(9.0, 7.0, 1.0, 90.0)) == :learning(180.0)
   strong = gauged(20.0, 20.0, -2.0, 101.0)
   expect monitor.observe(strong) == :rejected(:beyond_greatest)
-  var unlimited = Monitor.new(wearing)
+  var unlimited = Monitor.new(with_fractions)
   expect unlimited.observe(strong) == :learning(50.5)
 }
 
 test "wild pressures raise no request" {
-  var monitor = Monitor.new(bounded)
+  var monitor = Monitor.new(with_greatests)
   learn(edit monitor, 40.0)
   for _ in 0..2 {
     expect interval_with(edit monitor, good, gauged(14.0, 12.0, -9999.0, 40.0))
@@ -61,7 +61,7 @@ test "wild pressures raise no request" {
 }
 
 test "a wild flow doesn't hide a decline" {
-  var monitor = Monitor.new(Settings { ..bounded, sustained_samples: 12 })
+  var monitor = Monitor.new(Settings { ..with_greatests, sustained_samples: 12 })
   learn(edit monitor, 40.0)
   fouled = running(20.0)
   for _ in 0..11 {
@@ -73,7 +73,8 @@ test "a wild flow doesn't hide a decline" {
 
 // The plain mean of each of these two rounds to just above it.
 test "readings at exactly the greatests make a sample that's accepted" {
-  var monitor = Monitor.new(Settings { ..bounded, greatest_flow: 40.4, greatest_pressure: 14.1 })
+  var monitor =
+    Monitor.new(Settings { ..with_greatests, greatest_flow: 40.4, greatest_pressure: 14.1 })
   reading = gauged(14.1, 12.0, 1.0, each(40.4, -40.4))
   expect interval_with(edit monitor, reading, reading) is (:learning(_), 0)
 }
@@ -88,7 +89,7 @@ test "so do any number of them, at any greatests" (seed: u32) {
   )
 
   var monitor =
-    Monitor.new(Settings { ..bounded, greatest_flow: flow, greatest_pressure: pressure })
+    Monitor.new(Settings { ..with_greatests, greatest_flow: flow, greatest_pressure: pressure })
   var interval = monitor.screened_interval()
   for _ in 0..1 + rng.below(100) { interval.add(reading) }
 
@@ -100,6 +101,7 @@ test "so do any number of them, at any greatests" (seed: u32) {
 }
 
 test "a sum that overflows isn't taken for the greatest flow" {
-  var monitor = Monitor.new(Settings { ..bounded, greatest_flow: each(1e308, F64.infinity()) })
+  var monitor =
+    Monitor.new(Settings { ..with_greatests, greatest_flow: each(1e308, F64.infinity()) })
   expect interval_with(edit monitor, running(1e307), running(1e307)) == (:rejected(:not_finite), 0)
 }

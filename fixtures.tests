@@ -5,25 +5,17 @@ import ./settings { AlarmSettings, Settings }
 
 // With a baseline of 40, a flow below 30 is low.
 pub const required_only = Settings {
-  reference_pressure: 10.0,
+  reference_pressure: 12.0,
   baseline_samples: 2,
   trip_fraction: 0.75,
   sustained_samples: 3,
   hysteresis_samples: 6,
 }
 
-// Its net driving pressure is 10.
-pub const at_reference = Sample {
-  feed_pressure: 12.0,
-  concentrate_pressure: 10.0,
-  permeate_pressure: 1.0,
-  permeate_flow: 40.0,
-  celsius: 25.0,
-}
-
 // This skid has osmotic pressure too, and trips sooner: with a baseline of 40, below 36.
 pub const with_leasts = Settings {
   ..required_only,
+  reference_pressure: 10.0,
   osmotic_pressure: 2.0,
   least_driving_pressure: 5.0,
   least_baseline_flow: 10.0,
@@ -65,5 +57,7 @@ pub fn gauged(feed: F64, concentrate: F64, permeate: F64, flow: F64) -> Sample {
   }
 }
 
-// With `with_leasts` or any settings after it, this is at the reference conditions.
+// This is at the reference conditions of all the settings above, so it normalizes to its own flow.
 pub fn running(flow: F64) -> Sample { gauged(14.0, 12.0, 1.0, flow) }
+
+pub const drained = gauged(0.0, 0.0, 0.0, 0.0)

@@ -1,6 +1,10 @@
-import ./fixtures { at_reference, gauged, required_only, running, with_greatests, with_leasts }
+import ./fixtures { gauged, required_only, running, with_greatests, with_leasts }
 
-fn normalized(sample: Sample) -> F64 { Normalizer.new(required_only).flow(sample) }
+// The sample's net driving pressure is 10 too.
+const at_10 = Settings { ..required_only, reference_pressure: 10.0 }
+const at_reference = gauged(12.0, 10.0, 1.0, 40.0)
+
+fn normalized(sample: Sample) -> F64 { Normalizer.new(at_10).flow(sample) }
 
 expect normalized(at_reference) == 40.0
 
@@ -11,7 +15,7 @@ test "flow is scaled by reference over current net driving pressure" {
 }
 
 test "osmotic pressure comes off the net driving pressure" {
-  normalizer = Normalizer.new(Settings { ..required_only, osmotic_pressure: 5.0 })
+  normalizer = Normalizer.new(Settings { ..at_10, osmotic_pressure: 5.0 })
   expect normalizer.flow(at_reference) == 80.0
   expect normalizer.flow(Sample {
     ..at_reference,
@@ -23,7 +27,7 @@ test "flow is corrected to the reference temperature" {
   cold = Sample { ..at_reference, celsius: 10.0 }
   expect normalized(cold).is_near(40.0 * 1.711, 0.02)
 
-  to_cold = Normalizer.new(Settings { ..required_only, reference_celsius: 10.0 })
+  to_cold = Normalizer.new(Settings { ..at_10, reference_celsius: 10.0 })
   expect to_cold.flow(cold) == 40.0
   expect to_cold.flow(at_reference).is_near(40.0 / 1.711, 0.02)
 }
@@ -34,10 +38,10 @@ test "a net driving pressure of zero or less is rejected" {
 }
 
 test "a net driving pressure within a millionth of the reference pressure counts as zero" {
-  drained = Sample { ..at_reference * 0.0, permeate_flow: each(0.0, 40.0) }
-  faint = Sample { ..drained, feed_pressure: each(1e-320, 1.9e-5) }
+  flat = Sample { ..at_reference * 0.0, permeate_flow: each(0.0, 40.0) }
+  faint = Sample { ..flat, feed_pressure: each(1e-320, 1.9e-5) }
   expect normalized(faint) fails :no_driving_pressure
-  expect normalized(Sample { ..drained, feed_pressure: 2.1e-5 }) succeeds
+  expect normalized(Sample { ..flat, feed_pressure: 2.1e-5 }) succeeds
 }
 
 test "so does one within a millionth of the sample's largest pressure" {
@@ -47,7 +51,7 @@ test "so does one within a millionth of the sample's largest pressure" {
 }
 
 test "no reference pressure makes a running skid look stopped" {
-  normalizer = Normalizer.new(Settings { ..required_only, reference_pressure: each(1e7, 1e100) })
+  normalizer = Normalizer.new(Settings { ..at_10, reference_pressure: each(1e7, 1e100) })
   expect normalizer.flow(Sample { ..at_reference, permeate_pressure: each(1.0, 10.89) }) succeeds
 }
 
@@ -118,42 +122,26 @@ test "an overflow isn't taken for a very high or a very low flow" {
 
 test "a bad setting is named" {
   bad = each(-1.0, F64.nan(), F64.infinity())
-  expect Normalizer.new(Settings {
-    ..required_only,
-    reference_pressure: bad,
-  }) fails :reference_pressure
+  expect Normalizer.new(Settings { ..at_10, reference_pressure: bad }) fails :reference_pressure
 
-  expect Normalizer.new(Settings {
-    ..required_only,
-    reference_pressure: 0.0,
-  }) fails :reference_pressure
+  expect Normalizer.new(Settings { ..at_10, reference_pressure: 0.0 }) fails :reference_pressure
 
-  expect Normalizer.new(Settings {
-    ..required_only,
-    reference_celsius: bad,
-  }) fails :reference_celsius
+  expect Normalizer.new(Settings { ..at_10, reference_celsius: bad }) fails :reference_celsius
 
-  expect Normalizer.new(Settings { ..required_only, osmotic_pressure: bad }) fails :osmotic_pressure
+  expect Normalizer.new(Settings { ..at_10, osmotic_pressure: bad }) fails :osmotic_pressure
   expect Normalizer.new(Settings {
-    ..required_only,
+    ..at_10,
     least_driving_pressure: bad,
   }) fails :least_driving_pressure
 }
 
 test "a greatest has to be above 0, and may be infinite" {
   bad = each(0.0, -1.0, F64.nan())
-  expect Normalizer.new(Settings { ..required_only, greatest_flow: bad }) fails :greatest_flow
-  expect Normalizer.new(Settings {
-    ..required_only,
-    greatest_pressure: bad,
-  }) fails :greatest_pressure
+  expect Normalizer.new(Settings { ..at_10, greatest_flow: bad }) fails :greatest_flow
+  expect Normalizer.new(Settings { ..at_10, greatest_pressure: bad }) fails :greatest_pressure
 
   good = each(5e-324, F64.infinity())
-  expect Normalizer.new(Settings {
-    ..required_only,
-    greatest_flow: good,
-    greatest_pressure: good,
-  }) succeeds
+  expect Normalizer.new(Settings { ..at_10, greatest_flow: good, greatest_pressure: good }) succeeds
 }
 
 expect "{BadSetting.greatest_flow}" == "greatest_flow has to be above 0"

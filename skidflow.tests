@@ -1,89 +1,76 @@
 import codec
-import ./fixtures { at_reference, required_only, running, with_greatests }
+import ./fixtures { drained, gauged, required_only, running, with_greatests }
+import ./tests/steps { after_baselines, clean_to, give, learn, restored }
 import ./wear { Cleaning }
 
-// With `required_only`, this has a baseline of 40, and a flow below 30 is low.
-fn monitor_with_baseline() -> Monitor {
+test "a baseline is the mean of its samples" {
   var monitor = Monitor.new(required_only)
-  expect monitor.observe_flow(38.0) == :learning(38.0) and monitor.baseline_flow() is none
-  expect monitor.observe_flow(42.0) == :learning(42.0) and monitor.baseline_flow() == 40.0
-  monitor
-}
-
-fn Monitor.observe_flow(edit self, flow: F64) -> Outcome {
-  @observe(Sample { ..at_reference, permeate_flow: flow })
+  expect monitor.observe(running(38.0)) == :learning(38.0) and monitor.baseline_flow() is none
+  expect monitor.observe(running(42.0)) == :learning(42.0) and monitor.baseline_flow() == 40.0
 }
 
 test "a sustained decline raises a request, which stands until it's acknowledged" {
-  var monitor = monitor_with_baseline()
+  var monitor = after_baselines([40.0], required_only)
   for _ in 0..2 {
-    expect monitor.observe_flow(29.0) == :low(29.0) and not monitor.needs_cleaning
+    expect monitor.observe(running(29.0)) == :low(29.0) and not monitor.needs_cleaning
   }
 
-  expect monitor.observe_flow(28.0) == :cleaning_request(28.0) and monitor.needs_cleaning
-  expect monitor.observe_flow(40.0) == :normal(40.0) and monitor.needs_cleaning
+  expect monitor.observe(running(28.0)) == :cleaning_request(28.0) and monitor.needs_cleaning
+  expect monitor.observe(running(40.0)) == :normal(40.0) and monitor.needs_cleaning
   monitor.acknowledge_cleaning()
   expect not monitor.needs_cleaning
 }
 
 test "a flow exactly at the fraction isn't low, and one that's zero or reversed is" {
-  var monitor = monitor_with_baseline()
-  expect monitor.observe_flow(30.0) == :normal(30.0)
+  var monitor = after_baselines([40.0], required_only)
+  expect monitor.observe(running(30.0)) == :normal(30.0)
   flow = each(29.999_999, 0.0, -0.1)
-  expect monitor.observe_flow(flow) == :low(flow)
+  expect monitor.observe(running(flow)) == :low(flow)
 }
 
 test "a tie in decimals can round to low" {
-  var monitor = Monitor.new(with_greatests)
-  for _ in 0..2 { _ = monitor.observe(running(13.0)) }
+  var monitor = after_baselines([13.0], with_greatests)
   expect monitor.observe(running(11.7)) == :low(11.7)
 }
 
 test "no flow is low even if the fraction of baseline rounds to zero" {
   (trip_fraction, clean) = each((1.5e-323, 0.1), (0.4, 5e-324))
   var monitor = Monitor.new(Settings { ..required_only, trip_fraction, sustained_samples: 1 })
-  for _ in 0..2 { expect monitor.observe_flow(clean) == :learning(clean) }
-  expect monitor.observe_flow(clean) == :normal(clean)
-  expect monitor.observe_flow(0.0) == :cleaning_request(0.0)
+  learn(edit monitor, clean)
+  expect monitor.observe(running(clean)) == :normal(clean)
+  expect monitor.observe(running(0.0)) == :cleaning_request(0.0)
 }
 
 test "cold water at a low pressure isn't taken for fouling" {
-  var monitor = monitor_with_baseline()
-  winter = Sample { ..at_reference, permeate_pressure: 6.0, permeate_flow: 11.69, celsius: 10.0 }
+  var monitor = after_baselines([40.0], required_only)
+  winter = Sample { ..running(11.69), permeate_pressure: 7.0, celsius: 10.0 }
   for _ in 0..20 {
     expect monitor.observe(winter) is :normal(flow) and flow.is_near(40.0, 0.02)
   }
 }
 
 test "raising the pressure doesn't hide fouling" {
-  var monitor = monitor_with_baseline()
-  expect monitor.observe(Sample { ..at_reference, feed_pressure: 32.0 }) == :low(20.0)
+  var monitor = after_baselines([40.0], required_only)
+  expect monitor.observe(Sample { ..running(40.0), feed_pressure: 38.0 }) == :low(20.0)
 }
 
 test "rejected samples neither add to a low run nor break it" {
-  var monitor = monitor_with_baseline()
-  stopped = Sample { ..at_reference * 0.0, celsius: 20.0 }
-  scalding = Sample { ..at_reference, permeate_flow: 1.0, celsius: 80.0 }
+  var monitor = after_baselines([40.0], required_only)
+  scalding = Sample { ..running(1.0), celsius: 80.0 }
   for _ in 0..2 {
-    expect monitor.observe_flow(20.0) == :low(20.0)
-    expect monitor.observe(stopped) == :rejected(:no_driving_pressure)
+    expect monitor.observe(running(20.0)) == :low(20.0)
+    expect monitor.observe(drained) == :rejected(:no_driving_pressure)
     expect monitor.observe(scalding) == :rejected(:temperature_outside_table)
   }
 
-  expect monitor.observe_flow(20.0) == :cleaning_request(20.0)
+  expect monitor.observe(running(20.0)) == :cleaning_request(20.0)
 }
 
 // Its net driving pressure is zero, but F64s make it 5.6e-17.
-const at_rest = Sample {
-  feed_pressure: 0.4,
-  concentrate_pressure: 0.2,
-  permeate_pressure: 0.3,
-  permeate_flow: 0.0,
-  celsius: 25.0,
-}
+const at_rest = gauged(0.4, 0.2, 0.3, 0.0)
 
 test "a stopped skid whose pressures cancel raises no request" {
-  var monitor = monitor_with_baseline()
+  var monitor = after_baselines([40.0], required_only)
   for _ in 0..3 { _ = monitor.observe(at_rest) }
   expect not monitor.needs_cleaning
 }
@@ -91,33 +78,24 @@ test "a stopped skid whose pressures cancel raises no request" {
 test "a trickle from a stopped skid stays out of the baseline" {
   var monitor = Monitor.new(required_only)
   _ = monitor.observe(Sample { ..at_rest, permeate_flow: 0.01 })
-  for _ in 0..2 { _ = monitor.observe_flow(40.0) }
-  expect monitor.baseline_flow() == 40.0
+  learn(edit monitor, 40.0)
 }
 
 test "averaging doesn't give a stopped skid any driving pressure" {
-  steady = Sample {
-    ..at_rest,
-    feed_pressure: 0.3,
-    concentrate_pressure: 0.1,
-    permeate_pressure: 0.2,
-  }
-
+  steady = gauged(0.3, 0.1, 0.2, 0.0)
   noisy = [0.1, 0.2, -0.3].map(feed_pressure => Sample { ..at_rest * 0.0, feed_pressure })
-  var monitor = monitor_with_baseline(), interval = Interval.new()
+  var monitor = after_baselines([40.0], required_only), interval = Interval.new()
   for reading in each(List.filled(60, steady), noisy) { interval.add(reading) }
   mean = interval.finish() else panic("it has readings")
   expect monitor.observe(mean) == :rejected(:no_driving_pressure)
 }
 
 test "a cleaning starts a fresh baseline, but doesn't end the window" {
-  var monitor = monitor_with_baseline()
-  for _ in 0..3 { _ = monitor.observe_flow(20.0) }
-  monitor.acknowledge_cleaning()
-  for _ in 0..2 { expect monitor.observe_flow(60.0) == :learning(60.0) }
-  expect monitor.baseline_flow() == 60.0
-  for _ in 0..4 { expect monitor.observe_flow(40.0) == :low(40.0) }
-  expect monitor.observe_flow(40.0) == :cleaning_request(40.0)
+  var monitor = after_baselines([40.0], required_only)
+  give(edit monitor, [20.0; 3])
+  clean_to(edit monitor, [60.0])
+  for _ in 0..4 { expect monitor.observe(running(40.0)) == :low(40.0) }
+  expect monitor.observe(running(40.0)) == :cleaning_request(40.0)
 }
 
 test "a bad setting is named" {
@@ -150,10 +128,10 @@ test "if several settings are bad, the first is named" {
 }
 
 test "a restart keeps the baseline, the low run and the window" {
-  var monitor = monitor_with_baseline()
+  var monitor = after_baselines([40.0], required_only)
   for n in 1..=10 {
-    monitor = Monitor.restore(monitor.save()) else panic("it doesn't read back")
-    expect monitor.observe_flow(20.0)
+    monitor = restored(monitor.save())
+    expect monitor.observe(running(20.0))
       == if n == 3 or n == 10 { :cleaning_request(20.0) } else { :low(20.0) }
   }
 }
@@ -188,27 +166,27 @@ fn contents(monitor: Monitor, version: Int) -> List<u8> {
 
 // An older save has no checksum, so it relies on what these four check in a save's contents.
 test "a saved monitor that's cut short is refused" {
-  saved = contents(monitor_with_baseline(), version: each(1..=3))
+  saved = contents(after_baselines([40.0], required_only), version: each(1..=3))
   for size in 0..saved.size { expect bytes.try_decode<Monitor>(saved[..size]) is none }
 }
 
 test "a saved monitor whose trip fraction is out of range is refused" {
-  saved = contents(monitor_with_baseline(), version: each(1..=3))
+  saved = contents(after_baselines([40.0], required_only), version: each(1..=3))
   damaged = saved.replace(F64(0.75).bits().le_bytes(), F64(75.0).bits().le_bytes())
   expect damaged != saved and bytes.try_decode<Monitor>(damaged) is none
 }
 
 test "a saved monitor whose baseline isn't finite and above zero is refused" {
   var half_learned = Monitor.new(required_only)
-  _ = half_learned.observe_flow(40.0)
-  saved = contents(each(monitor_with_baseline(), half_learned), version: each(1..=3))
+  _ = half_learned.observe(running(40.0))
+  saved = contents(each(after_baselines([40.0], required_only), half_learned), version: each(1..=3))
   bad = each(-40.0, 0.0, -0.0, F64.nan(), F64.infinity(), -F64.infinity())
   damaged = saved.replace(F64(40.0).bits().le_bytes(), bad.bits().le_bytes())
   expect damaged != saved and bytes.try_decode<Monitor>(damaged) is none
 }
 
 test "whichever saved bit flips, the monitor is refused or still notices a skid with no flow" {
-  saved = contents(monitor_with_baseline(), version: each(1..=3))
+  saved = contents(after_baselines([40.0], required_only), version: each(1..=3))
   for bit in 0..saved.size * 8 {
     var damaged = copy saved
     damaged[bit / 8] ^= 1 << (bit % 8)
@@ -220,24 +198,28 @@ test "whichever saved bit flips, the monitor is refused or still notices a skid 
     }
 
     // These allow for a flip that raises one of the counts, which can reach 22.
-    for _ in 0..24 { _ = monitor.observe_flow(40.0) }
-    for _ in 0..48 { _ = monitor.observe_flow(0.0) }
+    give(edit monitor, [40.0; 24])
+    give(edit monitor, [0.0; 48])
     expect monitor.needs_cleaning
   }
 }
 
-// It had `required_only`, and had seen flows of 38, 42, 20, 20, 20 and 20.
+// It had `required_only` but for a reference pressure of 10, and had seen flows of 38, 42, 20, 20,
+// 20 and 20.
 const saved_by_first_release = "851d05431e7e43ba75819ce2000000000000e83f01848f2bf03590381488030305"
   + "0683f63b8ab7d1c802e2000000000000444002830f752d8525a6e2000000000000f03fe200000000000000"
   + "00e20000000000002440"
 
 test "a monitor that the first release saved carries on where it stopped" {
   saved = codec.from_hex(saved_by_first_release) else panic("it isn't hex")
-  var monitor = Monitor.restore(saved) else panic("it doesn't read back")
+  var monitor = restored(saved)
   expect monitor.baseline_flow() == 40.0 and monitor.needs_cleaning
   expect monitor.original_flow() == 40.0
-  for _ in 0..5 { expect monitor.observe_flow(20.0) == :low(20.0) }
-  expect monitor.observe_flow(20.0) == :cleaning_request(20.0)
+  for _ in 0..5 {
+    expect monitor.observe(gauged(12.0, 10.0, 1.0, 20.0)) == :low(20.0)
+  }
+
+  expect monitor.observe(gauged(12.0, 10.0, 1.0, 20.0)) == :cleaning_request(20.0)
 }
 
 // These have the same fields as a monitor's parts, so that a test can give them any counts.

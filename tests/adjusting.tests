@@ -2,7 +2,7 @@
 
 import skidflow { AlarmSettings, BadSetting, Monitor, Settings }
 import ../fixtures { running, starting_alarms, with_fractions }
-import ./steps { after_baselines, clean_to, learn, outcomes, reports }
+import ./steps { after_baselines, clean_to, learn, outcomes, reports, restored }
 
 test "a new trip fraction applies from the next sample, to the same baseline" {
   var monitor = after_baselines([40.0])
@@ -131,7 +131,7 @@ test "adjusted values outlast a restart, a replacement and a cleaning" {
 
   var monitor = after_baselines([40.0])
   monitor.adjust(chosen)
-  monitor = Monitor.restore(monitor.save()) else panic("it doesn't read back")
+  monitor = restored(monitor.save())
   monitor.acknowledge_replacement()
   learn(edit monitor, 50.0)
   expect monitor.alarm_settings() == chosen

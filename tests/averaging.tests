@@ -2,11 +2,10 @@
 
 import random
 import skidflow { Average, Monitor, Outcome, Sample }
-import ../fixtures { gauged, running, with_greatests, with_leasts }
-import ./steps { learn }
+import ../fixtures { drained, gauged, running, with_greatests, with_leasts }
+import ./steps { after_baselines }
 
 const good = running(40.0)
-const stopped = gauged(0.0, 0.0, 0.0, 0.0)
 
 fn average(readings: [Sample]) -> Average {
   var interval = Monitor.new(with_leasts).screened_interval()
@@ -15,7 +14,7 @@ fn average(readings: [Sample]) -> Average {
 }
 
 test "a skid that ran for part of the interval shows the flow that it ran at" {
-  expect average(List.filled(11, good) + List.filled(49, stopped))
+  expect average(List.filled(11, good) + List.filled(49, drained))
     == Average { sample: good, left_out: 49 }
 }
 
@@ -31,7 +30,7 @@ test "readings from a start are left out, like those from a stop" {
 
 test "with none kept there's no sample, and the next interval starts afresh" {
   var interval = Monitor.new(with_leasts).screened_interval()
-  for _ in 0..60 { interval.add(stopped) }
+  for _ in 0..60 { interval.add(drained) }
   expect interval.finish() == Average { sample: none, left_out: 60 }
 
   // Low flow alone leaves nothing out.
@@ -41,10 +40,9 @@ test "with none kept there's no sample, and the next interval starts afresh" {
 }
 
 test "a sample counts in full, even if only one reading was kept" {
-  var monitor = Monitor.new(with_greatests), interval = monitor.screened_interval()
-  learn(edit monitor, 40.0)
+  var monitor = after_baselines([40.0], with_greatests), interval = monitor.screened_interval()
   for expected in [Outcome.low(20.0), :cleaning_request(20.0)] {
-    for _ in 0..59 { interval.add(stopped) }
+    for _ in 0..59 { interval.add(drained) }
     interval.add(running(20.0))
     expect interval.finish() is Average { sample: some(sample), left_out: 59 }
       and monitor.observe(sample) == expected
@@ -53,8 +51,7 @@ test "a sample counts in full, even if only one reading was kept" {
 
 // Each reading has a driving pressure of exactly 5, but their plain mean's rounds to just under it.
 test "a skid that loses its flow at exactly the least driving pressure isn't missed" {
-  var monitor = Monitor.new(with_leasts)
-  learn(edit monitor, 40.0)
+  var monitor = after_baselines([40.0], with_leasts)
   dry = gauged(8.4, 7.6, 1.0, 0.0)
   sample = average(List.filled(60, dry)).sample else panic("it kept readings")
   expect monitor.observe(sample) == :low(0.0)

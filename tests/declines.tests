@@ -2,7 +2,7 @@
 
 import skidflow { AlarmSettings, Monitor }
 import ../fixtures { starting_alarms }
-import ./steps { after_baselines, learn, outcomes }
+import ./steps { after_baselines, learn, outcomes, restored }
 
 // With a baseline of 40, a flow is low below 40 times the fraction.
 fn tuned(trip_fraction: F64, sustained_samples: Int, hysteresis_samples: Int) -> AlarmSettings {
@@ -16,9 +16,7 @@ fn across(first: AlarmSettings, earlier: [F64], second: AlarmSettings, later: [F
   before = outcomes(edit monitor, earlier)
   monitor.adjust(second)
   expect monitor.needs_cleaning == before.contains("!")
-  if each(false, true) {
-    monitor = Monitor.restore(monitor.save()) else panic("it doesn't read back")
-  }
+  if each(false, true) { monitor = restored(monitor.save()) }
 
   "{before} {outcomes(edit monitor, later)}"
 }

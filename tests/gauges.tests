@@ -3,7 +3,7 @@
 
 import random
 import skidflow { Interval, Monitor, Sample, Settings }
-import ../fixtures { at_reference, required_only }
+import ../fixtures { required_only, running }
 
 // A controller often gets its readings as F32s.
 fn pressure(steps: Int, step_size: F64, is_f32: Bool) -> F64 {
@@ -33,7 +33,7 @@ test "an interval is accepted exactly when its gauges show driving pressure" (se
 
   for at in 0..noise[0].size {
     interval.add(Sample {
-      ..at_reference,
+      ..running(40.0),
       feed_pressure: pressure(level + drop + noise[0][at], step_size, is_f32),
       concentrate_pressure: pressure(level - drop + noise[1][at], step_size, is_f32),
       permeate_pressure: pressure(level - osmotic - net + noise[2][at], step_size, is_f32),

@@ -3,8 +3,8 @@
 
 import random
 import skidflow { AlarmSettings, Monitor, Outcome, Report, Sample, Settings }
-import ../fixtures { at_reference, required_only }
-import ./steps { reports }
+import ../fixtures { required_only, running }
+import ./steps { reports, restored }
 
 // An accepted sample's flow, and the settings that were in use for it.
 data Flow { measured: F64, normalized: F64, settings: Settings }
@@ -229,9 +229,7 @@ test "the monitor agrees with a plain version over a long history" (seed: u32) {
   var monitor = Monitor.new(settings), model = Model { settings }
   for _ in 0..300 {
     // The plain version knows nothing of restarts.
-    if rng.below(10) == 0 {
-      monitor = Monitor.restore(monitor.save()) else panic("it doesn't read back")
-    }
+    if rng.below(10) == 0 { monitor = restored(monitor.save()) }
 
     if rng.below(150) == 0 {
       original = 1.0 + rng.float() * 80.0
@@ -277,7 +275,7 @@ test "the monitor agrees with a plain version over a long history" (seed: u32) {
 test "the monitor agrees with the plain version at each tenth of a degree" {
   for tenths in 0..=450 {
     var monitor = Monitor.new(required_only), model = Model { settings: required_only }
-    sample = Sample { ..at_reference, celsius: F64(tenths) / 10.0 }
+    sample = Sample { ..running(40.0), celsius: F64(tenths) / 10.0 }
     expect agree(monitor.observe(sample), model.observe(sample))
   }
 }

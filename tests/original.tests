@@ -2,7 +2,7 @@
 
 import skidflow { BadOriginal, Monitor }
 import ../fixtures { running, with_fractions }
-import ./steps { after_baselines, clean_to, learn }
+import ./steps { after_baselines, clean_to, learn, restored }
 
 test "the first baseline is the original, and later ones aren't" {
   var monitor = Monitor.new(with_fractions)
@@ -47,7 +47,7 @@ test "the tiniest original makes a share infinite, and brings no advice" {
 test "a restart keeps an entered original" {
   var monitor = Monitor.new(with_fractions)
   monitor.enter_original_flow(50.0)
-  monitor = Monitor.restore(monitor.save()) else panic("it doesn't read back")
+  monitor = restored(monitor.save())
   learn(edit monitor, 40.0)
   expect monitor.original_flow() == 50.0
 }

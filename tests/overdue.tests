@@ -2,16 +2,10 @@
 
 import skidflow { AlarmSettings, Monitor, Sample, Settings }
 import ../fixtures { running, starting_alarms, with_greatests }
-import ./steps { learn, overdue, reports }
-
-fn after_40() -> Monitor {
-  var monitor = Monitor.new(with_greatests)
-  learn(edit monitor, 40.0)
-  monitor
-}
+import ./steps { after_baselines, overdue, reports, restored }
 
 test "membranes that a cleaning ruins leave the baseline overdue, until there is one" {
-  var monitor = after_40()
+  var monitor = after_baselines([40.0], with_greatests)
   monitor.acknowledge_cleaning()
   expect overdue(edit monitor, [9.0; 3]) == "..."
   expect monitor.observe(Sample { ..running(9.0), celsius: 50.0 }) is :rejected(_)
@@ -34,7 +28,7 @@ test "a new monitor's baseline is overdue unless it's complete in time" {
 }
 
 test "a stuck acknowledgement leaves the baseline overdue" {
-  var monitor = after_40(), seen = ""
+  var monitor = after_baselines([40.0], with_greatests), seen = ""
   is_replacement = each(false, true)
   for _ in 0..4 {
     if is_replacement { monitor.acknowledge_replacement() } else { monitor.acknowledge_cleaning() }
@@ -65,7 +59,7 @@ test "a lower sustained count makes it overdue at once, and a restart keeps it s
   expect overdue(edit monitor, [9.0; 4]) == "...."
   monitor.adjust(AlarmSettings { ..monitor.alarm_settings(), sustained_samples: 2 })
   expect monitor.is_baseline_overdue()
-  expect Monitor.restore(monitor.save()) is some(again) and again.is_baseline_overdue()
+  expect restored(monitor.save()).is_baseline_overdue()
 }
 
 test "the largest counts never make it overdue" {

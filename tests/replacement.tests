@@ -2,7 +2,7 @@
 
 import skidflow { Monitor, Report, Settings }
 import ../fixtures { running, with_fractions }
-import ./steps { after_baselines, clean_to, learn, reports }
+import ./steps { after_baselines, clean_to, give, learn, reports }
 
 test "a replacement forgets the original, even an entered one" {
   var monitor = after_baselines([40.0])
@@ -23,7 +23,7 @@ test "a replacement forgets a baseline that's half learned" {
 
 test "a replacement clears a request, but doesn't end the window" {
   var monitor = Monitor.new(Settings { ..with_fractions, hysteresis_samples: 5 })
-  for flow in [40.0, 40.0, 20.0, 20.0] { _ = monitor.observe(running(flow)) }
+  give(edit monitor, [40.0, 40.0, 20.0, 20.0])
   expect monitor.needs_cleaning
   monitor.acknowledge_replacement()
   expect not monitor.needs_cleaning

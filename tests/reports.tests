@@ -2,12 +2,12 @@
 
 import skidflow { Monitor, Report, Sample, Settings }
 import ../fixtures { running, with_fractions }
-import ./steps { after_baselines, clean_to, learn, reports }
+import ./steps { after_baselines, clean_to, give, learn, reports }
 
 test "a report is made when the baseline after a cleaning is complete" {
   var monitor = after_baselines([40.0])
   expect monitor.original_flow() == 40.0 and reports(monitor).is_empty()
-  for flow in [40.0, 28.0] { _ = monitor.observe(running(flow)) }
+  give(edit monitor, [40.0, 28.0])
   expect monitor.observe(running(28.0)) == :cleaning_request(28.0)
   monitor.acknowledge_cleaning()
   expect monitor.observe(running(39.0)) == :learning(39.0) and reports(monitor).is_empty()

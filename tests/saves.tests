@@ -3,41 +3,36 @@
 import codec
 import skidflow { AlarmSettings, Monitor, Report, greatest_save_size }
 import ../fixtures { gauged, running, starting_alarms, with_greatests, with_long_baseline }
-import ./steps { after_baselines, clean_to, learn, outcomes, overdue, reports }
+import ./steps { after_baselines, clean_to, give, learn, outcomes, overdue, reports, restored }
 
-fn after(flows: [F64]) -> Monitor {
-  var monitor = Monitor.new(with_long_baseline)
-  for flow in flows { _ = monitor.observe(running(flow)) }
-  monitor
+fn save_with_one_low() -> List<u8> {
+  var monitor = after_baselines([40.0], with_long_baseline)
+  give(edit monitor, [28.0])
+  monitor.save()
 }
 
-fn save_with_one_low() -> List<u8> { after([40.0, 40.0, 40.0, 40.0, 28.0]).save() }
 fn from_hex(hex: Str) -> List<u8> { codec.from_hex(hex) else panic("it isn't hex") }
 
-fn restored(hex: Str) -> Monitor {
-  Monitor.restore(from_hex(hex)) else panic("it doesn't read back")
-}
-
 test "a restored monitor has its settings, baseline and low run" {
-  var monitor = Monitor.restore(save_with_one_low()) else panic("it doesn't read back")
+  var monitor = restored(save_with_one_low())
   expect monitor.observe(gauged(8.5, 7.0, 1.0, 19.0)) == :rejected(:below_least_driving_pressure)
   expect monitor.observe(running(28.0)) == :cleaning_request(28.0)
   monitor.acknowledge_cleaning()
-  for flow in [0.05, 40.0, 40.0, 40.0, 40.0] { _ = monitor.observe(running(flow)) }
+  give(edit monitor, [0.05, 40.0, 40.0, 40.0, 40.0])
   expect monitor.baseline_flow() == 40.0
 }
 
 // It's partway through the baseline of a second try.
 fn save_with_a_report() -> List<u8> {
   var monitor = after_baselines([40.0, 30.0])
-  for _ in 0..3 { _ = monitor.observe(running(30.0)) }
+  give(edit monitor, [30.0; 3])
   monitor.acknowledge_cleaning()
   _ = monitor.observe(running(30.0))
   monitor.save()
 }
 
 test "a restored monitor has its fractions, original, mark, run and reports" {
-  var monitor = Monitor.restore(save_with_a_report()) else panic("it doesn't read back")
+  var monitor = restored(save_with_a_report())
   _ = monitor.observe(running(30.0))
   expect monitor.recent_report(0)
     == Report { number: 2, baseline: 30.0, share: 0.75, mark: 40.0, is_poor: true, run: 3 }
@@ -83,13 +78,12 @@ const older = "851d05431e7e43ba75819ce2cdccccccccccec3f01848f2bf0359038148802021
   + "2440"
 
 test "a save from before the checksum is restored, with both leasts at 0" {
-  var monitor = restored(older)
+  var monitor = restored(from_hex(older))
   expect monitor.baseline_flow() == 40.0 and monitor.needs_cleaning
   expect monitor.observe(gauged(8.5, 7.0, 1.0, 19.0)) is :normal(_)
   for _ in 0..2 { expect monitor.observe(running(28.0)) == :low(28.0) }
   monitor.acknowledge_cleaning()
-  for _ in 0..4 { _ = monitor.observe(running(0.05)) }
-  expect monitor.baseline_flow() == 0.05
+  learn(edit monitor, 0.05, samples: 4)
 }
 
 test "a save that's written partway over an older one is refused" {
@@ -117,7 +111,7 @@ const first_with_checksum = "534b46327d00000000000000861d05431e7e43ba75819c17f7e
   + "0000001440e2000000000000f03fe20000000000000040e20000000000002440e200000000000024404405614f"
 
 test "the first saves that had a checksum are still restored" {
-  var monitor = restored(first_with_checksum)
+  var monitor = restored(from_hex(first_with_checksum))
 
   // It still has its low sample, and no window to wait for.
   var declining = copy monitor
@@ -125,7 +119,8 @@ test "the first saves that had a checksum are still restored" {
 
   // Its run starts at the restore. So once its low run ends, it's as if it never saw that sample.
   flows = [40.0, 28.0, 28.0]
-  expect at_request(monitor, flows) == at_request(after([40.0, 40.0, 40.0, 40.0]), flows)
+  expect at_request(monitor, flows)
+    == at_request(after_baselines([40.0], with_long_baseline), flows)
 }
 
 // The release before reports wrote these two, with `with_fractions` less their fractions. This
@@ -140,7 +135,7 @@ const half_learned = "534b46327d00000000000000861d05431e7e43ba75819c17f7e2cdcccc
   + "0000001440e2000000000000f03fe20000000000000040e20000000000002440e200000000000024402c5c1dea"
 
 test "a save from before reports has its baseline as the first, and a run from the restore" {
-  var monitor = restored(cleaned_to_34)
+  var monitor = restored(from_hex(cleaned_to_34))
   expect monitor.original_flow() == 34.0 and reports(monitor).is_empty()
   _ = monitor.observe(running(34.0))
   clean_to(edit monitor, [17.0, 17.0])
@@ -153,7 +148,7 @@ test "a save from before reports has its baseline as the first, and a run from t
 }
 
 test "if such a save has no baseline, the next that's completed is the first" {
-  var monitor = restored(half_learned)
+  var monitor = restored(from_hex(half_learned))
   expect monitor.original_flow() is none
   expect monitor.observe(running(36.0)) == :learning(36.0) and monitor.original_flow() == 35.0
   expect reports(monitor).is_empty()
@@ -168,8 +163,8 @@ const first_with_reports = "534b4632df000000000000008800001d05431e7e43ba75819c22
   + "d2780610"
 
 test "the first saves that had reports are still restored" {
-  monitor = restored(first_with_reports)
-  todays = Monitor.restore(save_with_a_report()) else panic("it doesn't read back")
+  monitor = restored(from_hex(first_with_reports))
+  todays = restored(save_with_a_report())
   flows = [30.0, 20.0, 20.0]
   expect at_request(monitor, flows) == at_request(todays, flows)
 }
@@ -190,13 +185,13 @@ const quiet = "534b4632c1000000000000008800001d05431e7e43ba75819c22c417f702e2cdc
   + "000000002440a84cd3d9"
 
 test "a save from before adjustments has the rest of its window to wait for" {
-  var monitor = restored(in_window)
+  var monitor = restored(from_hex(in_window))
   for _ in 0..45 { expect monitor.observe(running(30.0)) == :low(30.0) }
   expect monitor.observe(running(30.0)) == :cleaning_request(30.0)
 }
 
 test "a save from before adjustments keeps its low run" {
-  var monitor = restored(quiet)
+  var monitor = restored(from_hex(quiet))
   expect monitor.observe(running(35.0)) == :cleaning_request(35.0)
 }
 
@@ -206,7 +201,7 @@ const learned_40 = "534b46327d00000000000000861d05431e7e43ba75819c17f7e2cdcccccc
   + "000000000000f03fe20000000000000040e20000000000002440e20000000000002440e81218f6"
 
 test "a save from before reports can be given its two fractions" {
-  var monitor = restored(learned_40)
+  var monitor = restored(from_hex(learned_40))
   expect monitor.alarm_settings()
     == AlarmSettings { ..starting_alarms, recovery_fraction: 0.0, replacement_fraction: 0.0 }
 
@@ -217,7 +212,7 @@ test "a save from before reports can be given its two fractions" {
 }
 
 test "a save from before the checksum can be adjusted" {
-  var monitor = restored(older)
+  var monitor = restored(from_hex(older))
   monitor.adjust(AlarmSettings { ..starting_alarms, hysteresis_samples: 2 })
   expect outcomes(edit monitor, [28.0; 3]) == "LL!"
 }
@@ -246,7 +241,7 @@ const just_cleaned = "534b4632c1000000000000008800001d05431e7e43ba75819c22c417f7
   + "e0e20000000000002440b1d87171"
 
 test "a save from before adjustments has its reports, and advice that can be withdrawn" {
-  var monitor = restored(worn)
+  var monitor = restored(from_hex(worn))
   expect reports(monitor) == reports(after_baselines([40.0, 30.0, 30.0]))
   expect monitor.alarm_settings() == starting_alarms and monitor.is_replacement_advised()
   monitor.adjust(AlarmSettings { ..starting_alarms, replacement_fraction: 0.7 })
@@ -260,20 +255,20 @@ fn wait_for_request(take monitor: Monitor) -> Int? {
 }
 
 test "a longer window is measured from the latest request that such a save could have had" {
-  expect wait_for_request(restored(in_window)) == 100 - 3
-  expect wait_for_request(restored(past_window)) == 100 - 48
-  expect wait_for_request(restored(worn)) == 100 - 48
-  expect wait_for_request(restored(quiet)) == 0
+  expect wait_for_request(restored(from_hex(in_window))) == 100 - 3
+  expect wait_for_request(restored(from_hex(past_window))) == 100 - 48
+  expect wait_for_request(restored(from_hex(worn))) == 100 - 48
+  expect wait_for_request(restored(from_hex(quiet))) == 0
 
   // Its request came after most of the run that it holds.
-  var monitor = restored(just_cleaned)
+  var monitor = restored(from_hex(just_cleaned))
   learn(edit monitor, 40.0)
   expect wait_for_request(monitor) == 100 - 48 - 2
 }
 
 test "such a save's low run outlasts any adjustment but a lower trip fraction" {
   (trip_fraction, expected) = each((0.95, "!"), (0.9, "!"), (0.85, "L"))
-  var monitor = restored(quiet)
+  var monitor = restored(from_hex(quiet))
   monitor.adjust(AlarmSettings { ..starting_alarms, trip_fraction, hysteresis_samples: 2 })
   expect outcomes(edit monitor, [30.0]) == expected
 }
@@ -294,7 +289,7 @@ fn adjusted_monitor() -> Monitor {
 }
 
 test "the first saves that had adjustments are still restored" {
-  expect restored(first_with_adjustments).save() == adjusted_monitor().save()
+  expect restored(from_hex(first_with_adjustments)).save() == adjusted_monitor().save()
 }
 
 // The release before the greatests wrote this, with `with_fractions`. It had learned 40, been
@@ -306,14 +301,15 @@ const ruined = "534b4632d3000000000000008800001d05431e7e43ba75819c22c417f703e2cd
   + "99999999e93f0068e0e0e0e0e0e0e0e0e20000000000002440dec2eb86"
 
 test "a save from before the greatests has none, and is overdue by a count from the restore" {
-  var monitor = restored(ruined)
+  var monitor = restored(from_hex(ruined))
   expect monitor.original_flow() == 40.0
   expect overdue(edit monitor, [9.0; 4]) == "...O"
   expect monitor.observe(running(65535.0)) == :learning(65535.0)
 }
 
 test "nor does any earlier save limit a reading, or start out overdue" {
-  var monitor = restored(each(older, learned_40, half_learned, worn, first_with_adjustments))
+  var monitor =
+    restored(from_hex(each(older, learned_40, half_learned, worn, first_with_adjustments)))
   expect not monitor.is_baseline_overdue()
   expect monitor.observe(gauged(14.0, 12.0, -9999.0, 65535.0)) is not :rejected(_)
 }
@@ -329,7 +325,7 @@ test "a restored monitor has its greatests, and its count toward being overdue" 
   var monitor = Monitor.new(with_greatests)
   expect overdue(edit monitor, [9.0; 3]) == "..."
   saved = each(monitor.save(), from_hex(first_with_greatests))
-  monitor = Monitor.restore(saved) else panic("it doesn't read back")
+  monitor = restored(saved)
   wild = each(running(100.1), gauged(20.1, 12.0, 1.0, 40.0))
   expect monitor.observe(wild) == :rejected(:beyond_greatest)
   expect overdue(edit monitor, [9.0]) == "O"
@@ -360,7 +356,7 @@ test "a save still fits its storage after many cleanings, and comes back from it
   var storage: [u8; greatest_save_size] = [0; greatest_save_size]
   for at, byte in saved { storage[at] = byte }
   expect Monitor.restore(storage) is none
-  monitor = Monitor.restore(storage[..saved.size]) else panic("it doesn't read back")
+  monitor = restored(storage[..saved.size])
   expect monitor.observe(running(100.1)) == :rejected(:beyond_greatest)
   expect overdue(edit monitor, [9.0]) == "O"
 }

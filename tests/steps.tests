@@ -1,25 +1,36 @@
-// What an operator and a skid do to a monitor that has `with_fractions`.
+// What an operator and a skid do to a monitor.
 
-import skidflow { Monitor, Report, reports_kept }
+import skidflow { Monitor, Report, Settings, reports_kept }
 import ../fixtures { running, with_fractions }
 
-pub fn learn(edit monitor: Monitor, flow: F64) {
-  for _ in 0..2 { expect monitor.observe(running(flow)) == :learning(flow) }
+// Gives a sample for each flow, whatever comes of it.
+pub fn give(edit monitor: Monitor, flows: [F64]) {
+  for flow in flows { _ = monitor.observe(running(flow)) }
 }
 
-pub fn clean_to(edit monitor: Monitor, baselines: [F64]) {
+// Completes a baseline that takes this many samples.
+pub fn learn(edit monitor: Monitor, flow: F64, samples: Int = 2) {
+  for _ in 0..samples { expect monitor.observe(running(flow)) == :learning(flow) }
+  expect monitor.baseline_flow() == flow
+}
+
+pub fn clean_to(edit monitor: Monitor, baselines: [F64], samples: Int = 2) {
   for baseline in baselines {
     monitor.acknowledge_cleaning()
-    learn(edit monitor, baseline)
+    learn(edit monitor, baseline, samples)
   }
 }
 
 // Returns a new monitor that has learned the first of these, and been cleaned to each of the rest.
-pub fn after_baselines(baselines: [F64]) -> Monitor {
-  var monitor = Monitor.new(with_fractions)
-  learn(edit monitor, baselines[0])
-  clean_to(edit monitor, baselines[1..])
+pub fn after_baselines(baselines: [F64], settings: Settings = with_fractions) -> Monitor {
+  var monitor = Monitor.new(settings)
+  learn(edit monitor, baselines[0], settings.baseline_samples)
+  clean_to(edit monitor, baselines[1..], settings.baseline_samples)
   monitor
+}
+
+pub fn restored(saved: [u8]) -> Monitor {
+  Monitor.restore(saved) else panic("it doesn't read back")
 }
 
 // The newest is first.

@@ -3,31 +3,30 @@
 import random
 import skidflow { Monitor, Sample, Settings }
 import ../fixtures { gauged, running, with_long_baseline }
+import ./steps { after_baselines, learn }
 
-const stopped = gauged(2.1, 2.1, 0.0, 0.0)
+const trace_of_pressure = gauged(2.1, 2.1, 0.0, 0.0)
 
 test "a stopped skid with a trace of pressure raises no request" {
-  var monitor = Monitor.new(with_long_baseline)
-  for _ in 0..4 { _ = monitor.observe(running(40.0)) }
+  var monitor = after_baselines([40.0], with_long_baseline)
   for _ in 0..2 {
-    expect monitor.observe(stopped) == :rejected(:below_least_driving_pressure)
+    expect monitor.observe(trace_of_pressure) == :rejected(:below_least_driving_pressure)
   }
 
   expect not monitor.needs_cleaning
 }
 
 test "with no least driving pressure, it does" {
-  var monitor = Monitor.new(Settings { ..with_long_baseline, least_driving_pressure: 0.0 })
-  for _ in 0..4 { _ = monitor.observe(running(40.0)) }
-  expect monitor.observe(stopped) == :low(0.0)
-  expect monitor.observe(stopped) == :cleaning_request(0.0)
+  var monitor =
+    after_baselines([40.0], Settings { ..with_long_baseline, least_driving_pressure: 0.0 })
+  expect monitor.observe(trace_of_pressure) == :low(0.0)
+  expect monitor.observe(trace_of_pressure) == :cleaning_request(0.0)
 }
 
 test "a start-up sample stays out of the baseline" {
   var monitor = Monitor.new(with_long_baseline)
   expect monitor.observe(gauged(3.2, 3.0, 1.0, 2.0)) == :rejected(:below_least_driving_pressure)
-  for _ in 0..4 { _ = monitor.observe(running(40.0)) }
-  expect monitor.baseline_flow() == 40.0
+  learn(edit monitor, 40.0, samples: 4)
   for _ in 0..2 { expect monitor.observe(running(40.0)) == :normal(40.0) }
 }
 

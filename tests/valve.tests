@@ -2,6 +2,7 @@
 
 import skidflow { Monitor, Settings }
 import ../fixtures { gauged, running, with_long_baseline }
+import ./steps { after_baselines, give }
 
 test "a trickle stays out of the baseline, so a later decline is seen" {
   var monitor = Monitor.new(with_long_baseline)
@@ -14,7 +15,7 @@ test "a trickle stays out of the baseline, so a later decline is seen" {
 
 test "exactly the least flow is learned" {
   var monitor = Monitor.new(with_long_baseline)
-  for flow in [9.999_999, 10.0, 40.0, 40.0, 40.0] { _ = monitor.observe(running(flow)) }
+  give(edit monitor, [9.999_999, 10.0, 40.0, 40.0, 40.0])
   expect monitor.baseline_flow() == 32.5
 }
 
@@ -33,8 +34,7 @@ test "it's the measured flow that counts, and not the normalized one" {
 }
 
 test "once there's a baseline, a trickle is low" {
-  var monitor = Monitor.new(with_long_baseline)
-  for _ in 0..4 { _ = monitor.observe(running(40.0)) }
+  var monitor = after_baselines([40.0], with_long_baseline)
   flow = each(0.05, 5e-324, 0.0)
   expect monitor.observe(running(flow)) == :low(flow)
   expect monitor.observe(running(flow)) == :cleaning_request(flow)
@@ -43,7 +43,7 @@ test "once there's a baseline, a trickle is low" {
 test "a trickle after a cleaning is left out too, but uses up the window" {
   var monitor =
     Monitor.new(Settings { ..with_long_baseline, baseline_samples: 1, hysteresis_samples: 5 })
-  for flow in [40.0, 28.0, 28.0] { _ = monitor.observe(running(flow)) }
+  give(edit monitor, [40.0, 28.0, 28.0])
   monitor.acknowledge_cleaning()
   for flow in [0.05, 0.05, 0.05, 40.0] { expect monitor.observe(running(flow)) == :learning(flow) }
   expect monitor.observe(running(28.0)) == :low(28.0)

@@ -3,7 +3,7 @@
 import random
 import skidflow { Interval, Monitor, Outcome, Sample, Settings }
 import ../fixtures { gauged, running, with_fractions, with_greatests }
-import ./steps { learn }
+import ./steps { after_baselines }
 
 // Gives the monitor a screened interval of 59 steady readings and one other, and returns its
 // outcome and how many were left out.
@@ -52,8 +52,7 @@ test "it's the measured flow that has a greatest, and not the normalized one" {
 }
 
 test "wild pressures raise no request" {
-  var monitor = Monitor.new(with_greatests)
-  learn(edit monitor, 40.0)
+  var monitor = after_baselines([40.0], with_greatests)
   for _ in 0..2 {
     expect interval_with(edit monitor, good, gauged(14.0, 12.0, -9999.0, 40.0))
       == (:normal(40.0), 1)
@@ -61,8 +60,7 @@ test "wild pressures raise no request" {
 }
 
 test "a wild flow doesn't hide a decline" {
-  var monitor = Monitor.new(Settings { ..with_greatests, sustained_samples: 12 })
-  learn(edit monitor, 40.0)
+  var monitor = after_baselines([40.0], Settings { ..with_greatests, sustained_samples: 12 })
   fouled = running(20.0)
   for _ in 0..11 {
     expect interval_with(edit monitor, fouled, fouled) == (:low(20.0), 0)

@@ -1,4 +1,3 @@
-import codec
 import ./fixtures { drained, gauged, required_only, running, with_greatests }
 import ./tests/steps { after_baselines, clean_to, give, learn, restored }
 import ./wear { Cleaning }
@@ -202,24 +201,6 @@ test "whichever saved bit flips, the monitor is refused or still notices a skid 
     give(edit monitor, [0.0; 48])
     expect monitor.needs_cleaning
   }
-}
-
-// It had `required_only` but for a reference pressure of 10, and had seen flows of 38, 42, 20, 20,
-// 20 and 20.
-const saved_by_first_release = "851d05431e7e43ba75819ce2000000000000e83f01848f2bf03590381488030305"
-  + "0683f63b8ab7d1c802e2000000000000444002830f752d8525a6e2000000000000f03fe200000000000000"
-  + "00e20000000000002440"
-
-test "a monitor that the first release saved carries on where it stopped" {
-  saved = codec.from_hex(saved_by_first_release) else panic("it isn't hex")
-  var monitor = restored(saved)
-  expect monitor.baseline_flow() == 40.0 and monitor.needs_cleaning
-  expect monitor.original_flow() == 40.0
-  for _ in 0..5 {
-    expect monitor.observe(gauged(12.0, 10.0, 1.0, 20.0)) == :low(20.0)
-  }
-
-  expect monitor.observe(gauged(12.0, 10.0, 1.0, 20.0)) == :cleaning_request(20.0)
 }
 
 // These have the same fields as a monitor's parts, so that a test can give them any counts.

@@ -340,7 +340,7 @@ These hold for any settings, and over any history of samples, cleanings, replace
 - **The monitor can't tell when a sample was read, or whether anyone really cleaned.** Acknowledging once and starting a fresh interval are up to the controller. One that acknowledges as soon as each baseline is complete gets no request, and no overdue baseline either.
 - **The rules carry across a restart only from the latest save, written by this release.** With any other save, they hold from the restore on, starting from whatever the monitor then holds. Reading an earlier release's save correctly is only tested.
 - Counts, runs and report numbers stop at 2⁶³ − 1.
-- The no-heap claims are checked for a native build of this package, and of the program in test/importer.sh. To check your own build, put `claim never allocates` and `claim never frees` on your function that calls it. They aren't checked for JavaScript.
+- The no-heap claims are checked for a native build of this package, and of the program in test/no_heap.sh. To check your own build, put `claim never allocates` and `claim never frees` on your function that calls it. They aren't checked for JavaScript.
 
 ## What's checked at run time
 Restoring tests a save's size and CRC-32, which catch nearly all wider damage too, but not a forgery. It also refuses a value that's out of range, such as a baseline that isn't finite and above zero. A save from before the checksum has none, so damage that leaves its values in range isn't noticed, and can hide fouling or raise false requests.

@@ -5,9 +5,13 @@ Tells the controller of a reverse-osmosis skid when its membranes need cleaning,
 Add it to your program with `stet add DIR plant/skidflow`, where DIR is this folder.
 
 ```stet
-import plant/skidflow { Monitor, Sample, Settings }
+import plant/skidflow { Monitor, Sample, ScreenedInterval, Settings }
 
-type DamagedSave {}
+// Call this once for each cleaning or replacement, and then save.
+fn acknowledge(edit monitor: Monitor, edit interval: ScreenedInterval, is_replacement: Bool) {
+  if is_replacement { monitor.acknowledge_replacement() } else { monitor.acknowledge_cleaning() }
+  interval = monitor.screened_interval()  // The open interval's readings are from before that.
+}
 
 fn main() {
   var monitor = Monitor.new(Settings {
@@ -51,15 +55,24 @@ fn main() {
   }
 
   // After a restart, carry on from the save.
-  monitor = Monitor.restore(saved) else fail DamagedSave {}
+  monitor = Monitor.restore(saved) else {
+    Console.print("check the skid: its save is damaged")
+    return
+  }
 
-  monitor.acknowledge_cleaning()  // Call this once an operator has cleaned them.
-  interval = monitor.screened_interval()  // The open interval's readings are from before that.
+  // An operator has now cleaned the membranes.
+  acknowledge(edit monitor, edit interval, is_replacement: false)
   saved = monitor.save()
 }
 ```
 
-This prints `clean the membranes: flow is down to 34`. For a simulated skid over half a year, build the demo with `stet build demo/main.stet -o tmp/demo`, and run tmp/demo.
+This prints:
+
+```text
+clean the membranes: flow is down to 34
+```
+
+For a simulated skid over half a year, build the demo with `stet build demo/main.stet -o tmp/demo`, and run tmp/demo.
 
 | Call | What it does |
 |-|-|
@@ -146,6 +159,8 @@ The trip fraction, the sustained count, the hysteresis window, the recovery frac
 ```stet
 import plant/skidflow { AlarmSettings, Monitor, Sample, Settings }
 
+fn store(_saved: [u8]) {}  // This stands in for storage that survives a restart.
+
 fn main() {
   var monitor = Monitor.new(Settings {
     reference_pressure: 10.0,
@@ -166,15 +181,13 @@ fn main() {
   }
 
   _ = monitor.observe(reading)
-  var saved = monitor.save()  // This stands in for storage that survives a restart.
-
   for trip_fraction in [85.0, 0.85] {  // An operator gives a percentage, and then corrects it.
     monitor.adjust(AlarmSettings { ..monitor.alarm_settings(), trip_fraction }) catch refused {
       Console.print("{refused}")
       continue
     }
 
-    saved = monitor.save()
+    store(monitor.save())
   }
 
   if monitor.observe(Sample { ..reading, permeate_flow: 35.0 }) is :normal(flow) {

@@ -4,25 +4,12 @@
 set -eu
 . test/shared/importer.sh
 
-# Prints the lines that end README.md's first example, which acknowledge a cleaning.
-acknowledging() { block stet 1 | sed -n '/acknowledge_cleaning/,$p' | grep -v -e '^}' -e 'saved = '; }
+example=$(grep -l '^fn acknowledge(' "$(readme_examples)"/*.stet) || true
+test -f "$example" || fail "README.md has to have exactly one example that defines acknowledge"
+cp "$example" src/main.stet
 
-cat > src/main.stet <<END
-import plant/skidflow { Monitor, ScreenedInterval }
-
-pub fn acknowledge(edit monitor: Monitor, edit interval: ScreenedInterval, is_replacement: Bool) {
-  if is_replacement {
-$(acknowledging | sed s/acknowledge_cleaning/acknowledge_replacement/)
-  } else {
-$(acknowledging)
-  }
-}
-
-fn main() {}
-END
+# These tests use that example's function, and its imports.
 cat > src/main.tests <<'END'
-import plant/skidflow { Sample, Settings }
-
 const settings = Settings {
   reference_pressure: 10.0,
   osmotic_pressure: 2.0,
@@ -78,4 +65,4 @@ test "nothing that was read before an acknowledgement affects the monitor after 
     == after_acknowledging([], is_replacement).save()
 }
 END
-stet test --fix
+stet test

@@ -1,20 +1,19 @@
 #!/bin/sh
-# README.md's examples run as shown.
+# Each of README.md's examples builds without a warning, and prints what README.md shows.
 set -eu
 . test/shared/importer.sh
 
-block stet 1 > src/main.stet
-stet build src/main.stet --dev -o example
-test "$(./example)" = 'clean the membranes: flow is down to 34'
+for example in "$(readme_examples)"/*.stet; do
+  test -f "$example" || fail "README.md has no examples"
+  place="README.md:$(basename "$example" .stet)"
+  shown=${example%.stet}.txt
+  test -f "$shown" || fail "$place: no text block says what this example prints"
 
-block stet 2 > src/main.stet
-stet build src/main.stet --dev -o example
-test "$(./example)" = "$(block text 1)"
+  cp "$example" src/main.stet
+  stet check > checked.txt 2>&1 || fail "$place: $(cat checked.txt)"
+  if grep -q 'warning' checked.txt; then fail "$place: $(cat checked.txt)"; fi
 
-block stet 3 > src/main.stet
-stet build src/main.stet --dev -o example
-test "$(./example)" = "$(block text 2)"
-
-block stet 4 > src/main.stet
-stet build src/main.stet --dev -o example
-test "$(./example)" = "$(block text 3)"
+  stet build src/main.stet --dev -o example
+  ./example > printed.txt || fail "$place: this example failed"
+  diff "$shown" printed.txt || fail "$place: this example doesn't print what's shown"
+done

@@ -4,7 +4,8 @@
 package=$PWD
 work=$(mktemp -d)
 trap 'rm -rf "$work"' EXIT
-cd "$work"
+mkdir "$work/program"
+cd "$work/program"
 
 stet new . tool empty
 stet add "$package" plant/skidflow > added.txt 2>&1
@@ -12,8 +13,21 @@ cat added.txt
 grep -q 'added to deps' added.txt
 if grep -q -i -E 'unproved|panic' added.txt; then exit 1; fi
 
-# Prints README.md's Nth block in a language.
-block() {
-  awk -v fence='```'"$1" -v n="$2" '/^```/ { on = $0 == fence && ++seen == n; next } on' \
-    "$package/README.md"
+# Prints a message, and fails the script.
+fail() {
+  echo "$1" >&2
+  exit 1
+}
+
+# Writes each Stet block in README.md to LINE.stet in a new folder, whose path it prints. LINE is
+# where the block starts. A text block that follows one is what it prints, and goes in LINE.txt.
+readme_examples() {
+  mkdir "$work/examples"
+  awk -v folder="$work/examples" '
+    $0 == "```stet" { example = folder "/" NR; file = example ".stet"; next }
+    $0 == "```text" && example { file = example ".txt"; example = ""; next }
+    /^```/ { file = ""; next }
+    file { print > file }
+  ' "$package/README.md"
+  echo "$work/examples"
 }

@@ -1,5 +1,5 @@
 // Compares the package with a plain version, which keeps the whole history and rereads it for each
-// sample. It's written from SPEC.md and NOTES.md, and calls none of the package's code.
+// sample. It's written from SPEC.md, README.md and NOTES.md, and calls none of the package's code.
 
 import random
 import skidflow { AlarmSettings, Monitor, Outcome, Report, Sample, Settings }
